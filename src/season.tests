@@ -1,0 +1,53 @@
+const header = "sponsor,category,reads,per_episode,per_month\n"
+
+test "episodes are put in date order, and a tie keeps the file's order" {
+  episodes =
+    parse_episodes("episode,date\nc,2028-01-01\nb,2027-05-02\nz,2027-05-01\na,2027-05-02\n")
+  expect Season.new(episodes, []).episodes.map(episode => episode.name) == ["z", "b", "a", "c"]
+}
+
+test "reads what a spreadsheet exports" {
+  text = "\u{feff}Notes,Per Month,Per episode,Reads,Category,Sponsor\r\n"
+    + "call Jo,4,1, 10 ,Meal  Kits,\"Acme, Inc.\"\r\n,,,,,\r\n"
+  expect parse_contracts(text) == [
+    Contract {
+      sponsor: "Acme, Inc.",
+      category: "meal kits",
+      reads: 10,
+      per_episode: 1,
+      per_month: 4,
+    },
+  ]
+}
+
+test "a category is the same however it's typed" {
+  expect name_key(each("CAFÉ  bar", " cafe\u{301}\u{a0}Bar")) == "café bar"
+}
+
+test "a mistake in the episode list is reported with its line" {
+  (text, line, message) = each(
+    ("", 1, `the header has no "episode" column`),
+    ("episode,day\n", 1, `the header has no "date" column`),
+    ("episode,date\n1,2027-02-30\n", 2, `"2027-02-30" isn't a date such as 2027-03-01`),
+    ("episode,date\n ,2027-02-01\n", 2, "the episode is blank"),
+    ("episode,date\nA,2027-02-01\n\na,2027-02-08\n", 4, `the episode "a" is already on line 2`),
+    (
+      "episode,date\n\"a\nb\",2027-02-01\n",
+      2,
+      "the episode has a control character or a damaged one",
+    ),
+    ("episode,date\n\"a,2027-02-01\n", 2, "a quote isn't closed"),
+  )
+  expect parse_episodes(text) fails Problem { line, message }
+}
+
+test "a mistake in the contracts is reported with its line" {
+  (rows, line, message) = each(
+    ("Acme,,1,1,1", 2, "the category is blank"),
+    ("Acme,a,1,1,1\nACME,b,1,1,1", 3, `the sponsor "ACME" is already on line 2`),
+    ("Acme,a,-1,1,1", 2, `reads has to be a whole number, 0 or more, but it's "-1"`),
+    ("Acme,a,1,1.5,1", 2, `per_episode has to be a whole number, 0 or more, but it's "1.5"`),
+    ("Acme,a,1,1,", 2, `per_month has to be a whole number, 0 or more, but it's ""`),
+  )
+  expect parse_contracts(header + rows) fails Problem { line, message }
+}
