@@ -2,6 +2,7 @@
 import cli
 import io
 import system
+import ./draft { first_draft }
 import ./season { Problem, Season, parse_contracts, parse_episodes }
 
 // Assigns sponsor reads to podcast episodes.
@@ -35,8 +36,6 @@ fn main() -> u8 {
     return 2
   }
 
-  Console.print(
-    "{season.episodes.size.with_noun("episode")} and {season.contracts.size.with_noun("contract")}"
-  )
+  Console.print(first_draft(season).trim_end())
   0
 }

@@ -14,10 +14,9 @@ fn with_tool(scene: fn()) {
   scenarios.run(main, autostart: false, files: files, scene)
 }
 
-test "reads the episode list and the contracts" with scenarios {
+test "prints a draft" with scenarios {
   with_tool(() => {
-    expect run_command("episodes.csv contracts.csv")
-      == CommandResult { stdout: "3 episodes and 3 contracts\n" }
+    expect run_command("episodes.csv contracts.csv").stdout.contains("| 3       | 2027-03-01 |")
   })
 }
 

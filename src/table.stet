@@ -12,6 +12,35 @@ fn headings() -> List<Text> {
   cells
 }
 
+// Writes the table that `parse_table` reads, with its columns lined up.
+pub fn format_table(season: Season, reads: [Read]) -> Text {
+  var rows: List<List<Text>> = [headings()]
+  for episode in season.episodes {
+    rows.push([escape(episode.name), "{episode.date}", "", "", ""])
+  }
+
+  for read in reads {
+    rows[1 + read.episode][2 + Int(read.slot)] = escape(season.contracts[read.sponsor].sponsor)
+  }
+
+  var widths = List.filled(rows[0].size, 0)
+  for row in rows {
+    for column, cell in row {
+      widths[column] = max(widths[column], unicode.display_width(cell))
+    }
+  }
+
+  var text = ""
+  for row in rows {
+    for column, cell in row { text.add("| {unicode.pad_end(cell, widths[column])} ") }
+    text.add("|\n")
+  }
+
+  text
+}
+
+fn escape(name: Str) -> Text { name.replace("|", "\\|") }
+
 // Carries on after a problem, so that one recheck reports them all.
 pub fn parse_table(season: Season, text: Str) -> Table {
   claim are_in_season(season, result.reads)

@@ -4,4 +4,4 @@ set -eu
 
 printf 'episode,date\n1,2027-02-15\n' > episodes.csv
 printf 'sponsor,category,reads,per_episode,per_month\nAcme,beds,1,1,1\n' > contracts.csv
-test "$("$PROGRAM" episodes.csv contracts.csv)" = "1 episode and 1 contract"
+"$PROGRAM" episodes.csv contracts.csv | grep -qF "| 2027-02-15 | Acme "

@@ -1,0 +1,55 @@
+import csv
+import ./fixtures { Terms, Weeks, generated_season, weekly_season }
+import ./recheck { recheck }
+import ./season { Problem, parse_contracts, parse_episodes }
+import ./table { parse_table }
+
+test "a draft has the table, the contracts and what didn't fit" {
+  expect first_draft(weekly_season(2, ["Acme,Beds,5,1,4", "Kale & Co.,food,1,1,1"])) == """
+    # Put one sponsor in a slot, or leave it blank. A line that starts with # is a comment.
+    # When you close the editor, the plan is rechecked, and saved if it keeps every rule.
+    # In the first draft, Acme has 2 of its 5 reads.
+
+    | episode | date       | pre-roll   | mid-roll | post-roll |
+    | 1       | 2027-01-04 | Acme       |          |           |
+    | 2       | 2027-01-11 | Kale & Co. | Acme     |           |
+
+    # The contracts when this plan was first drafted:
+    #   sponsor     category  reads  per episode  per month
+    #   Acme        beds          5            1          4
+    #   Kale & Co.  food          1            1          1
+
+    """
+}
+
+test "an untouched draft passes, with just the planner's reads" (weeks: Weeks, terms: List<Terms>) {
+  season = generated_season(weeks, terms)
+  draft = first_draft(season)
+  expect recheck(season, draft) == []
+  expect Set.of(parse_table(season, draft).reads) == Set.of(fill_season(season))
+}
+
+fn expect_round_trip(name: Str) {
+  var writer = csv.Writer.for_programs(',')
+  writer.write_cell(name)
+  cell = writer.take_text().trim_end()
+  season = Season.new(
+    parse_episodes("episode,date\n{cell},2027-01-04"),
+    parse_contracts("sponsor,category,reads,per_episode,per_month\n{cell},{cell},4,3,3"),
+  )
+  draft = first_draft(season)
+  expect recheck(season, draft) == []
+  expect parse_table(season, draft).reads.size == 3
+}
+
+test "a name that looks like the table's own marks comes back unchanged" {
+  expect_round_trip(
+    each("#12", "a | b", "|", `a\`, `a\|b`, `\\|`, "A, B", "episode", "寝具", "\u{feff}")
+  )
+}
+
+test "so does any other name that the inputs allow" (name: Text) {
+  if not name.is_blank() {
+    expect_round_trip(name) catch Problem(_) {}
+  }
+}
