@@ -1,34 +1,165 @@
 // These tests run the real main on a simulated machine.
-import server/scenarios { CommandResult, run_command, write_file }
+import tasks
+import server/scenarios {
+  CommandResult, check_all_or_nothing, read_file, run_command, start_command, write_file,
+}
 
+const command = "episodes.csv contracts.csv plan.txt"
 const episodes = "episode,date\n1,2027-02-15\n2,2027-02-22\n3,2027-03-01\n"
 const contracts = """
   sponsor,category,reads,per_episode,per_month
   Acme,beds,1,1,1
   Doze,beds,1,1,1
-  Kale,food,3,1,2
+  Kale,food,2,1,2
   """
 
-fn with_tool(scene: fn()) {
-  files: [(Str, [u8])] = [("episodes.csv", episodes), ("contracts.csv", contracts)]
-  scenarios.run(main, autostart: false, files: files, scene)
+const header = "|episode|date|pre-roll|mid-roll|post-roll|\n"
+
+const good_plan =
+  "\u{feff}# Mine.  \r\n{header}|3|2027-03-01|  doze |||\r\n\n|1|2027-02-15||Acme|Kale|"
+
+const bad_plan = "{header}|1|2027-02-15|Acme|||\n|2|2027-02-22|Doze|||\n"
+const clash = "line 3: Doze in the pre-roll is too close to its beds competitor Acme on line 2\n"
+
+// An editor that stays open for a second. The Nth time that it's opened, it copies its text to
+// /tmp/shown-N, replaces it with /tmp/typed-N if there is one, and fails if /tmp/fails-N exists.
+fn fake_editor(_name: Str) -> u8 {
+  {
+    file: Path = "{Env.get("APP_FILE") else panic("the editor is given a file")}"
+    var nth = 1
+    while io.exists("/tmp/shown-{nth}") { nth += 1 }
+    io.save("/tmp/shown-{nth}", io.read(file))
+    _ = tasks.sleep(1s)
+    if io.exists("/tmp/typed-{nth}") { io.save(file, io.read("/tmp/typed-{nth}")) }
+    if io.exists("/tmp/fails-{nth}") { 1 } else { 0 }
+  } catch _ {
+    9
+  }
 }
 
-test "prints a draft" with scenarios {
-  with_tool(() => {
-    expect run_command("episodes.csv contracts.csv").stdout.contains("| 3       | 2027-03-01 |")
+fn with_tool(typed: [Str], scene: fn()) {
+  files: [(Str, [u8])] = [("episodes.csv", episodes), ("contracts.csv", contracts)]
+  scenarios.run(
+    main,
+    autostart: false,
+    settings: ["EDITOR=ed"],
+    files: files,
+    other_programs: fake_editor,
+    () => {
+      for at, text in typed { write_file("/tmp/typed-{at + 1}", text) }
+      scene()
+    },
+  )
+}
+
+test "a draft that's left as it is gets saved" with scenarios {
+  with_tool([], () => {
+    expect run_command(command) == CommandResult { stdout: "Saved plan.txt, with 4 reads.\n" }
+    expect read_file("plan.txt") is some(plan) and plan == read_file("/tmp/shown-1")
   })
 }
 
-test "a bad input is named, and exits with 2" with scenarios {
-  with_tool(() => {
-    expect run_command("x contracts.csv")
-      == CommandResult { exit_code: 2, stderr: "x: no such file or folder\n" }
+test "a plan that passes is saved byte for byte, and its shortfalls are listed" with scenarios {
+  with_tool([good_plan], () => {
+    expect run_command(command)
+      == CommandResult { stdout: "Saved plan.txt, with 3 reads.\nKale has 1 of its 2 reads.\n" }
+    expect read_file("plan.txt") == good_plan
+  })
+}
 
-    write_file("episodes.csv", "episode,date\n1,soon\n")
-    expect run_command("episodes.csv contracts.csv") == CommandResult {
-      exit_code: 2,
-      stderr: "episodes.csv: line 2: \"soon\" isn't a date such as 2027-03-01\n",
-    }
+test "a plan that fails isn't saved" with scenarios {
+  with_tool([bad_plan], () => {
+    expect run_command(command) == CommandResult { exit_code: 1, stderr: clash }
+    expect read_file("plan.txt") is none
+  })
+}
+
+test "a saved plan is opened as it is, and outlasts a bad edit" with scenarios {
+  with_tool([bad_plan], () => {
+    write_file("plan.txt", good_plan)
+    expect run_command(command).exit_code == 1
+    expect read_file("/tmp/shown-1") == good_plan
+    expect read_file("plan.txt") == good_plan
+  })
+}
+
+test "text that isn't UTF-8 is refused, since it couldn't be saved as written" with scenarios {
+  with_tool([], () => {
+    write_file("/tmp/typed-1", concat([header, "# caf", [u8(0xe9)]]))
+    expect run_command(command).stderr.starts_with("line 2: this isn't valid UTF-8")
+    expect read_file("plan.txt") is none
+  })
+}
+
+test "a contract that changes while the editor is open is the one that counts" with scenarios {
+  with_tool([good_plan], () => {
+    process = start_command(command)
+    _ = tasks.sleep(500ms)
+    write_file("contracts.csv", contracts.replace("Kale,food", "Kale,beds"))
+    expect process.wait_for_exit(1m) == 1
+    expect read_file("plan.txt") is none
+  })
+}
+
+test "of two producers who edit at once, the second doesn't overwrite the first" with scenarios {
+  with_tool([good_plan, header], () => {
+    first = start_command(command)
+    _ = tasks.sleep(500ms)
+    second = start_command(command)
+    expect first.wait_for_exit(1m) == 0
+    expect second.wait_for_exit(1m) == 2
+    expect read_file("plan.txt") == good_plan
+  })
+}
+
+test "whatever fails, the plan is the old one or the new one" with scenarios {
+  files: [(Str, [u8])] = [("episodes.csv", episodes), ("contracts.csv", contracts)]
+  scenarios.run(
+    main,
+    autostart: false,
+    settings: ["EDITOR=true"],
+    files: files,
+    other_programs: _ => 0,
+    () => { check_all_or_nothing(command) },
+  )
+}
+
+test "nothing is saved if the editor fails, or there is none" with scenarios {
+  with_tool([], () => {
+    write_file("/tmp/fails-1", "")
+    expect run_command(command)
+      == CommandResult { exit_code: 1, stderr: "the editor exited with 1\n" }
+    expect run_command("EDITOR= {command}")
+      == CommandResult { exit_code: 1, stderr: "there's no editor to open: set VISUAL or EDITOR\n" }
+    expect read_file("plan.txt") is none
+  })
+}
+
+test "an editor that fails after a change leaves the text in a file that's named" with scenarios {
+  with_tool([good_plan], () => {
+    write_file("/tmp/fails-1", "")
+    result = run_command(command)
+    expect result.exit_code == 1
+    file = result.stderr.trim().trim_prefix("the editor exited with 1, and left your text in ")
+    expect read_file(file) == good_plan
+    expect read_file("plan.txt") is none
+  })
+}
+
+test "a bad input is named before the editor opens" with scenarios {
+  with_tool([], () => {
+    write_file("bad.csv", "episode,date\n1,soon\n")
+    write_file("bad.txt", [u8(0xff)])
+    (arguments, message) = each(
+      ("x contracts.csv plan.txt", "x: no such file or folder"),
+      ("bad.csv contracts.csv plan.txt", `bad.csv: line 2: "soon" isn't a date such as 2027-03-01`),
+      ("episodes.csv contracts.csv bad.txt", "bad.txt: it isn't UTF-8 text"),
+      (
+        "episodes.csv contracts.csv ./contracts.csv",
+        "./contracts.csv is an input, so the plan can't be saved there",
+      ),
+    )
+    expect run_command(arguments) == CommandResult { exit_code: 2, stderr: "{message}\n" }
+    expect read_file("/tmp/shown-1") is none
   })
 }
