@@ -87,14 +87,7 @@ fn describe(status: exec.ExitStatus) -> Text {
 // Prints one line on standard error, with any control characters escaped.
 fn tell(message: Str) { Log.line(system.unquoted_line(message)) }
 
-fn run(episodes: Path, contracts: Path, plan: Path) {
-  if io.is_same_file(plan, episodes) or io.is_same_file(plan, contracts) {
-    fail BadInput { message: "{plan.display()} is an input, so the plan can't be saved there" }
-  }
-
-  saved = file_changes.snapshot(plan)
-  text = open_editor(starting_text(load_season(episodes, contracts), plan, saved))
-
+fn save_if_valid(episodes: Path, contracts: Path, plan: Path, saved: Snapshot, text: Str) {
   // The inputs are read again, since they may have changed while the editor was open.
   season = load_season(episodes, contracts)
   problems = recheck(season, text)
@@ -106,28 +99,88 @@ fn run(episodes: Path, contracts: Path, plan: Path) {
   for shortfall in shortfalls(season, reads) { Console.print("{shortfall}.") }
 }
 
-fn main() -> u8 {
-  options = cli.read<Options>("rotation") catch e { return cli.report(e) }
-  run(options.episodes.path(), options.contracts.path(), options.plan.path()) catch e {
-    match e {
-      Refused(refused) => {
-        for problem in refused.problems { tell("line {problem.line}: {problem.message}") }
-        return 1
-      }
-      NoEdit(no_edit) => {
-        tell(no_edit.message)
-        return 1
-      }
-      BadInput(bad) => {
-        tell(bad.message)
-        return 2
-      }
-      io.Error(error) => {
-        tell(error.unquoted())
-        return 2
-      }
+// Enter means yes. With nobody to answer it's no, or a script would reopen the plan forever.
+fn wants_to_reopen() -> Bool {
+  loop {
+    _ = Stderr.write("Reopen your text? [Y/n] ")
+    reply = io.read_stdin_line(system.no_limit) catch e {
+      tell(e.unquoted())
+      return false
+    }
+
+    answer = reply else {
+      tell("no")  // This ends the question's line.
+      return false
+    }
+
+    match answer.utf8_lossy().trim().lower_ascii() {
+      "" | "y" | "yes" => return true
+      "n" | "no" => return false
+      else => {}
     }
   }
+}
 
-  0
+// Returns whether a plan was saved.
+fn edit_plan(episodes: Path, contracts: Path, plan: Path) -> Bool {
+  if io.is_same_file(plan, episodes) or io.is_same_file(plan, contracts) {
+    fail BadInput { message: "{plan.display()} is an input, so the plan can't be saved there" }
+  }
+
+  saved = file_changes.snapshot(plan)
+  original = starting_text(load_season(episodes, contracts), plan, saved)
+  var text = copy original
+  loop {
+    {
+      text = open_editor(text)
+      save_if_valid(episodes, contracts, plan, saved, text)
+      return true
+    } catch e {
+      match e {
+        Refused(refused) => for problem in refused.problems {
+          tell("line {problem.line}: {problem.message}")
+        }
+        BadInput(bad) => tell(bad.message)
+        io.Error { reason: :changed, .. } => {
+          tell("{plan.display()} was changed while you were editing it")
+          break
+        }
+        io.Error(error) => tell(error.unquoted())
+        NoEdit(no_edit) => {
+          tell(no_edit.message)
+          break
+        }
+      }
+    }
+
+    if not wants_to_reopen() { break }
+  }
+
+  // Edits that can't be saved are printed, so that they still aren't lost.
+  if text == original {
+    tell("Nothing was saved.")
+  } else {
+    tell("Nothing was saved. Here's the text that was last rechecked:")
+    io.write_stdout(text)
+  }
+
+  false
+}
+
+fn main() -> u8 {
+  options = cli.read<Options>("rotation") catch e { return cli.report(e) }
+  was_saved = edit_plan(
+    options.episodes.path(),
+    options.contracts.path(),
+    options.plan.path(),
+  ) catch e {
+    tell(match e {
+      BadInput(bad) => bad.message
+      io.Error(error) => error.unquoted()
+    })
+
+    return 2
+  }
+
+  if was_saved { 0 } else { 1 }
 }

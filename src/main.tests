@@ -20,6 +20,8 @@ const good_plan =
 
 const bad_plan = "{header}|1|2027-02-15|Acme|||\n|2|2027-02-22|Doze|||\n"
 const clash = "line 3: Doze in the pre-roll is too close to its beds competitor Acme on line 2\n"
+const question = "Reopen your text? [Y/n] "
+const gave_up = "Nothing was saved. Here's the text that was last rechecked:\n"
 
 // An editor that stays open for a second. The Nth time that it's opened, it copies its text to
 // /tmp/shown-N, replaces it with /tmp/typed-N if there is one, and fails if /tmp/fails-N exists.
@@ -67,10 +69,42 @@ test "a plan that passes is saved byte for byte, and its shortfalls are listed" 
   })
 }
 
-test "a plan that fails isn't saved" with scenarios {
+test "a plan that fails is reopened as it was written, until it passes" with scenarios {
+  with_tool([bad_plan, bad_plan + "# again", good_plan], () => {
+    result = run_command(command, input: "what?\n\n YES \n")
+    expect result.exit_code == 0
+    expect result.stderr == clash + question + question + clash + question
+    expect read_file("/tmp/shown-2") == bad_plan
+    expect read_file("/tmp/shown-3") == bad_plan + "# again"
+    expect read_file("plan.txt") == good_plan
+  })
+}
+
+test "a plan that fails and isn't reopened is printed, and never saved" with scenarios {
   with_tool([bad_plan], () => {
-    expect run_command(command) == CommandResult { exit_code: 1, stderr: clash }
+    (input, echo) = each(("n\n", ""), ("No\n", ""), ("", "no\n"))
+    expect run_command(command, input: input)
+      == CommandResult { exit_code: 1, stdout: bad_plan, stderr: clash + question + echo + gave_up }
     expect read_file("plan.txt") is none
+  })
+}
+
+test "an edit isn't lost if the editor fails when it's reopened" with scenarios {
+  with_tool([bad_plan], () => {
+    write_file("/tmp/fails-2", "")
+    result = run_command(command, input: "y\n")
+    expect result.exit_code == 1 and result.stdout == bad_plan
+  })
+}
+
+test "an edit isn't lost if it can't be written" with scenarios {
+  with_tool([good_plan], () => {
+    expect run_command("episodes.csv contracts.csv nowhere/plan.txt", input: "n\n")
+      == CommandResult {
+        exit_code: 1,
+        stdout: good_plan,
+        stderr: "nowhere/plan.txt: no such file or folder\n{question}{gave_up}",
+      }
   })
 }
 
@@ -96,7 +130,9 @@ test "a contract that changes while the editor is open is the one that counts" w
     process = start_command(command)
     _ = tasks.sleep(500ms)
     write_file("contracts.csv", contracts.replace("Kale,food", "Kale,beds"))
+    process.close_input()
     expect process.wait_for_exit(1m) == 1
+    expect process.stderr().starts_with("line 5: Kale in the post-roll is too close")
     expect read_file("plan.txt") is none
   })
 }
@@ -107,7 +143,9 @@ test "of two producers who edit at once, the second doesn't overwrite the first"
     _ = tasks.sleep(500ms)
     second = start_command(command)
     expect first.wait_for_exit(1m) == 0
-    expect second.wait_for_exit(1m) == 2
+    expect second.wait_for_exit(1m) == 1
+    expect second.stderr() == "plan.txt was changed while you were editing it\n{gave_up}"
+    expect second.stdout() == header
     expect read_file("plan.txt") == good_plan
   })
 }
@@ -128,9 +166,12 @@ test "nothing is saved if the editor fails, or there is none" with scenarios {
   with_tool([], () => {
     write_file("/tmp/fails-1", "")
     expect run_command(command)
-      == CommandResult { exit_code: 1, stderr: "the editor exited with 1\n" }
-    expect run_command("EDITOR= {command}")
-      == CommandResult { exit_code: 1, stderr: "there's no editor to open: set VISUAL or EDITOR\n" }
+      == CommandResult { exit_code: 1, stderr: "the editor exited with 1\nNothing was saved.\n" }
+    expect run_command("EDITOR= {command}") == CommandResult {
+      exit_code: 1,
+      stderr: "there's no editor to open: set VISUAL or EDITOR\nNothing was saved.\n",
+    }
+
     expect read_file("plan.txt") is none
   })
 }
@@ -140,7 +181,7 @@ test "an editor that fails after a change leaves the text in a file that's named
     write_file("/tmp/fails-1", "")
     result = run_command(command)
     expect result.exit_code == 1
-    file = result.stderr.trim().trim_prefix("the editor exited with 1, and left your text in ")
+    file = result.stderr.lines()[0].trim_prefix("the editor exited with 1, and left your text in ")
     expect read_file(file) == good_plan
     expect read_file("plan.txt") is none
   })
