@@ -58,21 +58,25 @@ pub fn Board.can_add(self, sponsor: Size, episode: Size) -> Bool {
     and not @has_competitor_near(sponsor, episode)
 }
 
-fn Board.is_under_caps(self, sponsor: Size, episode: Size) -> Bool {
+pub fn Board.is_under_caps(self, sponsor: Size, episode: Size) -> Bool {
   terms = @sponsors[sponsor]
   terms.placed < terms.goal
     and terms.by_month[@months[episode]] < terms.per_month
     and @lineups[episode].count(other => other == sponsor) < terms.per_episode
 }
 
-fn Board.compete(self, a: Size, b: Size) -> Bool {
+pub fn Board.compete(self, a: Size, b: Size) -> Bool {
   a != b and @sponsors[a].category == @sponsors[b].category
 }
 
+// The first and last of the episodes that a read in this one closes to its competitors.
+pub fn Board.neighborhood(self, episode: Size) -> (Size, Size) {
+  (max(episode - 1, 0), min(episode + 1, @lineups.size - 1))
+}
+
 fn Board.has_competitor_near(self, sponsor: Size, episode: Size) -> Bool {
-  @lineups[max(episode - 1, 0)..min(episode + 2, @lineups.size)].any(
-    lineup => lineup.any(other => @compete(sponsor, other))
-  )
+  (first, last) = @neighborhood(episode)
+  @lineups[first..last + 1].any(lineup => lineup.any(other => @compete(sponsor, other)))
 }
 
 pub fn Board.add(edit self, sponsor: Size, episode: Size) {
@@ -81,4 +85,11 @@ pub fn Board.add(edit self, sponsor: Size, episode: Size) {
   @lineups[episode].push(sponsor)
   @sponsors[sponsor].placed += 1
   @sponsors[sponsor].by_month[@months[episode]] += 1
+}
+
+pub fn Board.remove(edit self, sponsor: Size, episode: Size) {
+  at = @lineups[episode].find(sponsor) else panic("only a read that was added is removed")
+  _ = @lineups[episode].remove(at)
+  @sponsors[sponsor].placed -= 1
+  @sponsors[sponsor].by_month[@months[episode]] -= 1
 }

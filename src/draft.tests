@@ -23,6 +23,7 @@ test "a draft has the table, the contracts and what didn't fit" {
 }
 
 test "an untouched draft passes, with just the planner's reads" (weeks: Weeks, terms: List<Terms>) {
+  set_time_limit(120s)  // Most of these seasons are oversold, so the search runs to its end.
   season = generated_season(weeks, terms)
   draft = first_draft(season)
   expect recheck(season, draft) == []

@@ -1,13 +1,20 @@
 // Fills a season's slots. The planner only proposes a plan, and src/rules.stet judges it.
 import ./board { Board }
 import ./rules { Read, Slot, are_in_season, find_breaches, keeps_rules }
+import ./search { find_better }
 import ./season { Season }
 
-pub fn fill_season(season: Season) -> List<Read> {
+// `effort` is how many moves to try for each episode, if dealing leaves reads over.
+pub fn fill_season(season: Season, effort: Size = 40_000) -> List<Read> {
   claim are_in_season(season, result) and keeps_rules(season, result)
 
   var board = Board.new(season)
   deal(edit board)
+  if find_better(board, effort * season.episodes.size) is some(better) {
+    board = better
+    for sponsor in 0..board.sponsor_count() { spread_out(edit board, sponsor) }
+    deal(edit board)
+  }
 
   reads = assign_slots(board)
   is_valid = reads.all(
@@ -31,6 +38,19 @@ fn deal(edit board: Board) {
   var has_room = List.filled(board.sponsor_count(), true)
   for (time, sponsor) in turns {
     if has_room[sponsor] { has_room[sponsor] = add_near(edit board, sponsor, time) }
+  }
+}
+
+// The search leaves reads wherever they fit, so this takes a sponsor's out and spaces them again.
+fn spread_out(edit board: Board, sponsor: Size) {
+  count = board.placed(sponsor)
+  for episode in 0..board.lineups.size {
+    while board.lineups[episode].has(sponsor) { board.remove(sponsor, episode) }
+  }
+
+  // Its caps nest (episode, month, season), so no choice of episode costs it a later read.
+  for time in ideal_times(board, sponsor, count) {
+    if not add_near(edit board, sponsor, time) { panic("the reads that came out fit back in") }
   }
 }
 
