@@ -15,3 +15,23 @@
 4. No sponsor gets more reads than its contract.
 5. A plan that passes the recheck is saved exactly as I wrote it, and one that fails is never saved.
 6. When my plan fails, I'm told the line of each broken rule, and I can reopen what I wrote.
+
+## Other rules
+- Every episode has the three slots. Back-to-back means next in date order, however many days apart,
+  and episodes on one date go in the order they're listed.
+- Names and categories match whatever their case or spacing. A name can't be blank, be listed twice
+  or hold a control character.
+- A limit of 0 allows no reads. There's no value for "no cap", so give a large number.
+- The draft spreads each sponsor's reads over the season and rotates them through the slots. When
+  they don't all fit, it may give up a few reads in all so that one sponsor doesn't bear the whole
+  shortfall. The same inputs give the same draft.
+- In the table, the header has to stay, and a row's date has to be the episode list's. Rows may be
+  reordered, deleted (the episode then has no reads) or repeated (their reads add up). A `|` in a name
+  is written `\|`.
+- Text that isn't UTF-8, or has a control character other than a tab, fails the recheck.
+- A broken rule is blamed on the later read in the table, which may not be the one that was edited.
+- Each recheck rereads the episode list and the contracts.
+- Closing the editor without a change accepts the text. An editor that exits with an error, as after
+  vim's `:cq`, saves nothing, and any changes stay in a temporary file that's named.
+- At the question, the end of input means no. Ctrl-C there quits without printing the text.
+- If the plan's file changes while it's being edited, it isn't overwritten, and the edits are printed.
