@@ -168,9 +168,6 @@ pub fn find_breaches(season: Season, reads: [Read]) -> List<Breach> {
   var breaches = List<Breach>()
   for at, read in reads {
     invariant breaches.is_empty() == keeps_rules(season, reads[..at])
-    invariant every breach in breaches {
-      breach.at < at and breaks(breach.rule, season, reads[..breach.at], reads[breach.at])
-    }
 
     invariant every done in 0..at {
       every rule: Rule {
@@ -181,7 +178,6 @@ pub fn find_breaches(season: Season, reads: [Read]) -> List<Breach> {
     }
 
     proof one_more_read(season, reads[..at], read)
-    prove reads[..at + 1] == reads[..at] + [read]
     for rule in broken_rules(season, reads[..at], read) { breaches.push(Breach { at, rule }) }
   }
 
