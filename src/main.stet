@@ -54,6 +54,19 @@ fn parse_file<T: Owned>(path: Path, parse: fn(Str) -> T fails Problem) -> T {
 }
 
 fn load_season(episodes: Path, contracts: Path) -> Season {
+  // The season is what these two files list.
+  claim if succeeds {
+    any io.read_text(path, _) returned text {
+      path == episodes and parse_episodes(text) returns listed and result.has_episodes(listed)
+    }
+  }
+
+  claim if succeeds {
+    any io.read_text(path, _) returned text {
+      path == contracts and parse_contracts(text) returns listed and result.contracts == listed
+    }
+  }
+
   Season.new(parse_file(episodes, parse_episodes), parse_file(contracts, parse_contracts))
 }
 

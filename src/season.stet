@@ -20,9 +20,22 @@ pub type Season { pub readonly episodes: List<Episode>, pub readonly contracts: 
   // Neighbors in the list are back-to-back episodes.
   claim every at in 1..@episodes.size { @episodes[at - 1].date <= @episodes[at].date }
 
-// Episodes that share a date keep the order that they were given in.
 pub fn Season.new(episodes: [Episode], contracts: [Contract]) -> Season {
+  claim result.has_episodes(episodes) and result.contracts == contracts
+
   Season { episodes: episodes.sorted_by(episode => episode.date), contracts: copy contracts }
+}
+
+// The season has just the listed episodes, each once, and those on one date are in the listed
+// order.
+pub spec fn Season.has_episodes(self, listed: [Episode]) -> Bool {
+  is_permutation(@episodes, listed) and every j in 0..@episodes.size {
+    every i in 0..j {
+      if @episodes[i].date == @episodes[j].date {
+        appears_before(listed, @episodes[i], @episodes[j])
+      }
+    }
+  }
 }
 
 // Something that's wrong with a line of a file.
@@ -32,8 +45,14 @@ pub data Problem { line: Int, message: Text }
 pub fn name_key(name: Str) -> Text { unicode.name_key(unicode.words(name).join(" ")) }
 
 pub fn parse_episodes(text: Str) -> List<Episode> {
+  // A name in a plan can only mean one episode.
+  claim if succeeds { result.all_distinct(episode => name_key(episode.name)) }
+
   var episodes = List<Episode>(), first_lines = Map<Text, Int>()
   for row in parse_rows(text, ["episode", "date"]) {
+    invariant episodes.all_distinct(episode => name_key(episode.name))
+    invariant every episode in episodes { first_lines.has(name_key(episode.name)) }
+
     name = row.unique_name("episode", edit first_lines)
     episodes.push(Episode { name, date: row.date("date") })
   }
@@ -42,8 +61,14 @@ pub fn parse_episodes(text: Str) -> List<Episode> {
 }
 
 pub fn parse_contracts(text: Str) -> List<Contract> {
+  // No sponsor has a second contract, whose limits a plan would never be held to.
+  claim if succeeds { result.all_distinct(contract => name_key(contract.sponsor)) }
+
   var contracts = List<Contract>(), first_lines = Map<Text, Int>()
   for row in parse_rows(text, ["sponsor", "category", "reads", "per_episode", "per_month"]) {
+    invariant contracts.all_distinct(contract => name_key(contract.sponsor))
+    invariant every contract in contracts { first_lines.has(name_key(contract.sponsor)) }
+
     contracts.push(Contract {
       sponsor: row.unique_name("sponsor", edit first_lines),
       category: name_key(row.name("category")),

@@ -1,9 +1,34 @@
+import random
+
 const header = "sponsor,category,reads,per_episode,per_month\n"
 
 test "episodes are put in date order, and a tie keeps the file's order" {
   episodes =
     parse_episodes("episode,date\nc,2028-01-01\nb,2027-05-02\nz,2027-05-01\na,2027-05-02\n")
   expect Season.new(episodes, []).episodes.map(episode => episode.name) == ["z", "b", "a", "c"]
+}
+
+test "every listed episode is read, with its name and its date" (dates: List<time.Date>) {
+  listed = List.filled_by(dates.size, at => Episode { name: "Part {at}", date: dates[at] })
+  rows = listed.map(episode => "{episode.date},{episode.name}\n")
+  expect parse_episodes("date,episode\n" + rows.join("")) == listed
+}
+
+data Limits { reads: Count, per_episode: Count, per_month: Count }
+
+test "every contract is read, whatever the columns' order" (limits: List<Limits>, seed: u64) {
+  var listed = List<Contract>()
+  var rows: List<List<Text>> = [["sponsor", "category", "reads", "per_episode", "per_month", "fee"]]
+  for at, Limits { reads, per_episode, per_month } in limits {
+    (sponsor, category) = ("Shop {at}", "kind {at % 3}")
+    listed.push(Contract { sponsor, category, reads, per_episode, per_month })
+    rows.push([sponsor, category, "{reads}", "{per_episode}", "{per_month}", "77"])
+  }
+
+  var rng = random.new(seed), order = List.filled_by(6, column => column)
+  rng.shuffle(edit order)
+  lines = rows.map(row => order.map(column => row[column]).join(","))
+  expect parse_contracts(lines.join("\n")) == listed
 }
 
 test "reads what a spreadsheet exports" {
