@@ -9,7 +9,7 @@ pub data Episode { name: Text, date: time.Date }
 
 pub data Contract {
   sponsor: Text,
-  category: Text,  // This is a `name_key`, so that `==` finds competitors.
+  category: Text,  // This is a `category_key`, so that `==` finds competitors.
   reads: Count,
   per_episode: Count,
   per_month: Count,
@@ -44,6 +44,17 @@ pub data Problem { line: Int, message: Text }
 // Names are the same if they differ only in case, in spacing or in how an accent was typed.
 pub fn name_key(name: Str) -> Text { unicode.name_key(unicode.words(name).join(" ")) }
 
+// A name that doesn't match is reported, but a category that doesn't match just lets competitors
+// meet. So characters that can't be seen, as in text pasted from a web page, don't count in one.
+fn category_key(category: Str) -> Text {
+  var visible = ""
+  for c in category.chars {
+    if not unicode.is_default_ignorable(c) { visible.push_char(c) }
+  }
+
+  name_key(visible)
+}
+
 pub fn parse_episodes(text: Str) -> List<Episode> {
   // A name in a plan can only mean one episode.
   claim if succeeds { result.all_distinct(episode => name_key(episode.name)) }
@@ -71,7 +82,7 @@ pub fn parse_contracts(text: Str) -> List<Contract> {
 
     contracts.push(Contract {
       sponsor: row.unique_name("sponsor", edit first_lines),
-      category: name_key(row.name("category")),
+      category: category_key(row.name("category")),
       reads: row.count("reads"),
       per_episode: row.count("per_episode"),
       per_month: row.count("per_month"),

@@ -49,6 +49,18 @@ test "a category is the same however it's typed" {
   expect name_key(each("CAFÉ  bar", " cafe\u{301}\u{a0}Bar")) == "café bar"
 }
 
+test "a character that can't be seen doesn't make another category" {
+  pasted = each("Beds\u{200b}", "\u{feff}beds", "be\u{ad}ds", "beds \u{2060}")
+  expect parse_contracts("{header}Acme,{pasted},1,1,1")[0].category == "beds"
+}
+
+test "names that read differently are different" {
+  (one, other) =
+    each(("café", "cafe"), ("S1", "S2"), ("a b", "ab"), ("A&B", "A+B"), ("寝具", "食品"))
+  contracts = parse_contracts("{header}{one},{one},1,1,1\n{other},{other},1,1,1")
+  expect contracts[0].category != contracts[1].category
+}
+
 test "a mistake in the episode list is reported with its line" {
   (text, line, message) = each(
     ("", 1, `the header has no "episode" column`),
