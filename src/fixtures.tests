@@ -26,11 +26,16 @@ pub type Reads = Int where 0 <= it <= 9
 pub type Cap = Int where 0 <= it <= 4
 pub type Weeks = Size where it <= 10
 
-pub fn generated_season(weeks: Weeks, terms: [Terms]) -> Season {
+// The sponsors are named S0, S1, S2 and so on.
+pub fn contract_rows(terms: [Terms]) -> List<Text> {
   var rows = List<Text>()
   for at, its in terms {
     rows.push("S{at},{its.category.name},{its.reads},{its.per_episode},{its.per_month}")
   }
 
-  weekly_season(weeks, rows.map(row => row[..]))
+  rows
+}
+
+pub fn generated_season(weeks: Weeks, terms: [Terms]) -> Season {
+  weekly_season(weeks, contract_rows(terms).map(row => row[..]))
 }
