@@ -1,10 +1,15 @@
 // The plan as text: a table with a row for each episode and a column for each slot.
+part meaning
+
 import unicode
 import ./rules { Read, Slot, are_in_season }
 import ./season { Problem, Season, name_key }
 
 // What a text says. `lines` has the line of each read, and `problems` what couldn't be understood.
 pub data Table { reads: List<Read> = [], lines: List<Int> = [], problems: List<Problem> = [] }
+
+// A line of the text that starts with a bar. Lines are counted from 1.
+data Row { line: Int, cells: List<Text> }
 
 fn headings() -> List<Text> {
   var cells: List<Text> = ["episode", "date"]
@@ -44,48 +49,86 @@ fn escape(name: Str) -> Text { name.replace("|", "\\|") }
 // Carries on after a problem, so that one recheck reports them all.
 pub fn parse_table(season: Season, text: Str) -> Table {
   claim are_in_season(season, result.reads)
+  claim result.reads == reads_shown(season, text)
+  claim result.lines == lines_of_reads(season, text)
 
   episodes = season.episodes.map(episode => name_key(episode.name))
   sponsors = season.contracts.map(contract => name_key(contract.sponsor))
   var problems = List<Problem>(), reads = List<Read>(), lines = List<Int>()
-  for (line, cells) in parse_rows(text, edit problems) {
-    [name, date, pre, mid, post] = cells else {
-      problems.push(Problem { line, message: "a row has 5 cells, but this has {cells.size}" })
-      continue
-    }
+  rows = parse_rows(text, edit problems)
+  for at, row in rows {
+    invariant are_in_season(season, reads)
+    invariant reads == rows[..at].flat_map(done => reads_in_row(season, done))
+    invariant lines == rows[..at].flat_map(done => lines_in_row(season, done))
 
-    episode = episodes.find(name_key(name)) else {
-      problems.push(Problem { line, message: "\"{name}\" isn't in the episode list" })
-      continue
-    }
-
-    // Months go by the episode list, so a plan mustn't show any other date.
-    listed = "{season.episodes[episode].date}"
-    if date != listed {
-      problems.push(Problem {
-        line,
-        message: "the episode list dates \"{name}\" {listed}, not \"{date}\"",
-      })
-    }
-
-    for (slot, cell) in [(Slot.pre_roll, pre), (Slot.mid_roll, mid), (Slot.post_roll, post)] {
-      named = sponsors_in(cell, sponsors) else {
-        problems.push(Problem { line, message: "\"{cell}\" has no contract" })
-        continue
-      }
-
-      for sponsor in named {
-        reads.push(Read { episode, slot, sponsor })
-        lines.push(line)
-      }
-    }
+    found = parse_row(season, episodes, sponsors, row, edit problems)
+    lines += found.map(_ => row.line)
+    reads += found
   }
 
   Table { reads, lines, problems }
 }
 
+// `episodes` and `sponsors` are the keys of the season's names.
+fn parse_row(
+  season: Season,
+  episodes: [Text],
+  sponsors: [Text],
+  row: Row,
+  edit problems: List<Problem>,
+) -> List<Read> {
+  proved require episodes == episode_keys(season), sponsors == sponsor_keys(season)
+  claim are_in_season(season, result)
+  claim result == reads_in_row(season, row)
+
+  line = row.line
+  [name, date, pre, mid, post] = row.cells else {
+    problems.push(Problem { line, message: "a row has 5 cells, but this has {row.cells.size}" })
+    return []
+  }
+
+  episode = episodes.find(name_key(name)) else {
+    problems.push(Problem { line, message: "\"{name}\" isn't in the episode list" })
+    return []
+  }
+
+  // Months go by the episode list, so a plan mustn't show any other date.
+  listed = "{season.episodes[episode].date}"
+  if date != listed {
+    problems.push(Problem {
+      line,
+      message: "the episode list dates \"{name}\" {listed}, not \"{date}\"",
+    })
+  }
+
+  parse_cell(sponsors, line, episode, :pre_roll, pre, edit problems)
+    + parse_cell(sponsors, line, episode, :mid_roll, mid, edit problems)
+    + parse_cell(sponsors, line, episode, :post_roll, post, edit problems)
+}
+
+fn parse_cell(
+  keys: [Text],
+  line: Int,
+  episode: Size,
+  slot: Slot,
+  cell: Str,
+  edit problems: List<Problem>,
+) -> List<Read> {
+  claim result == reads_in_cell(keys, episode, slot, cell)
+  claim every read in result { read.episode == episode and read.sponsor < keys.size }
+
+  named = sponsors_in(cell, keys) else {
+    problems.push(Problem { line, message: "\"{cell}\" has no contract" })
+    return []
+  }
+
+  named.map(sponsor => Read { episode, slot, sponsor })
+}
+
 // A cell such as "Acme, Doze" is two reads in one slot, unless that's one sponsor's name.
 fn sponsors_in(cell: Str, keys: [Text]) -> List<Size>? {
+  claim (result is not none) == is_known_cell(cell, keys)
+  claim if result is some(sponsors) { sponsors == sponsors_shown(cell, keys) }
   claim if result is some(sponsors) {
     every sponsor in sponsors { sponsor < keys.size }
   }
@@ -93,37 +136,48 @@ fn sponsors_in(cell: Str, keys: [Text]) -> List<Size>? {
   var sponsors = List<Size>()
   if cell.is_empty() { return sponsors }
   if keys.find(name_key(cell)) is some(sponsor) { return [sponsor] }
-  for name in cell.split(',') { sponsors.push(try keys.find(name_key(name))) }
+  names = cell.split(',').list()
+  for at, name in names {
+    invariant every done in names[..at] { keys.has(name_key(done)) }
+    invariant sponsors == names[..at].map(done => keys.find(name_key(done)) else 0)
+
+    sponsors.push(try keys.find(name_key(name)))
+  }
+
   sponsors
 }
 
 // Returns the line and the cells of each row under the header.
-fn parse_rows(text: Str, edit problems: List<Problem>) -> List<(Int, List<Text>)> {
-  var rows = List<(Int, List<Text>)>()
+fn parse_rows(text: Str, edit problems: List<Problem>) -> List<Row> {
+  claim result == body_rows(text)
+
+  var rows = List<Row>()
   for index, written in text.lines() {
+    invariant rows == rows_in(text.lines()[..index])
+
     line = index + 1
     content = unicode.trim(written)
     if flaw_in(written) is some(message) {
       problems.push(Problem { line, message })
     } else if content.strip_prefix("|") is some(row) {
-      rows.push((line, split_cells(row)))
+      rows.push(Row { line, cells: split_cells(row) })
     } else if not content.is_empty() and not content.starts_with("#") {
       problems.push(Problem { line, message: "a row starts with |, and a comment with #" })
     }
   }
 
-  if rows.first() is some((_, cells)) and cells.map(name_key) == headings() {
-    return rows.split_off(1)
-  }
+  if rows.first() is some(first) and is_header(first.cells) { return rows.split_off(1) }
 
   // Without the header, there's no telling which column is which.
   problems.push(Problem {
-    line: rows.first()?.0 else 1,
+    line: rows.first()?.line else 1,
     message: "the table has to start with | {headings().join(" | ")} |",
   })
 
   []
 }
+
+fn is_header(cells: [Text]) -> Bool { cells.map(name_key) == headings() }
 
 fn flaw_in(line: Str) -> Str? {
   // U+FFFD stands for bytes that were replaced on their way from the editor, so the text could no
