@@ -12,6 +12,35 @@ pub spec fn lines_of_reads(season: Season, text: Str) -> List<Int> {
   body_rows(text).flat_map(row => lines_in_row(season, row))
 }
 
+// Whether this line can't be understood. A missing header is blamed on the first row, or on line 1.
+pub spec fn is_unclear(season: Season, text: Str, line: Int) -> Bool {
+  is_misplaced(text, line)
+    or any row in body_rows(text) { row.line == line and not is_clear_row(season, row) }
+}
+
+spec fn is_misplaced(text: Str, line: Int) -> Bool {
+  is_stray(text.lines(), line)
+    or (not has_header(text) and line == (rows_in(text.lines()).first()?.line else 1))
+}
+
+// Whether this line is anything but a row, a comment or a blank.
+spec fn is_stray(lines: [Str], line: Int) -> Bool {
+  written = lines.get(line - 1) else return false
+  content = unicode.trim(written)
+  flaw_in(written) is not none
+    or not (content.is_empty() or content.starts_with("|") or content.starts_with("#"))
+}
+
+spec fn is_clear_row(season: Season, row: Row) -> Bool {
+  opaque
+  [name, date, pre, mid, post] = row.cells else return false
+  episode = episode_keys(season).find(name_key(name)) else return false
+  date == "{season.episodes[episode].date}"
+    and is_known_cell(pre, sponsor_keys(season))
+    and is_known_cell(mid, sponsor_keys(season))
+    and is_known_cell(post, sponsor_keys(season))
+}
+
 spec fn rows_in(lines: [Str]) -> List<Row> {
   last = lines.last() else return []
   above = rows_in(lines[..lines.size - 1])

@@ -41,6 +41,10 @@ pub spec fn Season.has_episodes(self, listed: [Episode]) -> Bool {
 // Something that's wrong with a line of a file.
 pub data Problem { line: Int, message: Text }
 
+pub spec fn blames(problems: [Problem], line: Int) -> Bool {
+  any problem in problems { problem.line == line }
+}
+
 // Names are the same if they differ only in case, in spacing or in how an accent was typed.
 pub fn name_key(name: Str) -> Text { unicode.name_key(unicode.words(name).join(" ")) }
 

@@ -3,7 +3,7 @@ part meaning
 
 import unicode
 import ./rules { Read, Slot, are_in_season }
-import ./season { Problem, Season, name_key }
+import ./season { Problem, Season, blames, name_key }
 
 // What a text says. `lines` has the line of each read, and `problems` what couldn't be understood.
 pub data Table { reads: List<Read> = [], lines: List<Int> = [], problems: List<Problem> = [] }
@@ -51,6 +51,9 @@ pub fn parse_table(season: Season, text: Str) -> Table {
   claim are_in_season(season, result.reads)
   claim result.reads == reads_shown(season, text)
   claim result.lines == lines_of_reads(season, text)
+  claim every line: Int {
+    blames(result.problems, line) == is_unclear(season, text, line)
+  }
 
   episodes = season.episodes.map(episode => name_key(episode.name))
   sponsors = season.contracts.map(contract => name_key(contract.sponsor))
@@ -60,6 +63,11 @@ pub fn parse_table(season: Season, text: Str) -> Table {
     invariant are_in_season(season, reads)
     invariant reads == rows[..at].flat_map(done => reads_in_row(season, done))
     invariant lines == rows[..at].flat_map(done => lines_in_row(season, done))
+    invariant every line: Int {
+      blames(problems, line)
+        == (is_misplaced(text, line)
+          or any done in rows[..at] { done.line == line and not is_clear_row(season, done) })
+    }
 
     found = parse_row(season, episodes, sponsors, row, edit problems)
     lines += found.map(_ => row.line)
@@ -80,6 +88,10 @@ fn parse_row(
   proved require episodes == episode_keys(season), sponsors == sponsor_keys(season)
   claim are_in_season(season, result)
   claim result == reads_in_row(season, row)
+  claim every number: Int {
+    blames(problems, number)
+      == (blames(old problems, number) or (number == row.line and not is_clear_row(season, row)))
+  }
 
   line = row.line
   [name, date, pre, mid, post] = row.cells else {
@@ -116,6 +128,10 @@ fn parse_cell(
 ) -> List<Read> {
   claim result == reads_in_cell(keys, episode, slot, cell)
   claim every read in result { read.episode == episode and read.sponsor < keys.size }
+  claim every number: Int {
+    blames(problems, number)
+      == (blames(old problems, number) or (number == line and not is_known_cell(cell, keys)))
+  }
 
   named = sponsors_in(cell, keys) else {
     problems.push(Problem { line, message: "\"{cell}\" has no contract" })
@@ -150,10 +166,17 @@ fn sponsors_in(cell: Str, keys: [Text]) -> List<Size>? {
 // Returns the line and the cells of each row under the header.
 fn parse_rows(text: Str, edit problems: List<Problem>) -> List<Row> {
   claim result == body_rows(text)
+  claim every line: Int {
+    blames(problems, line) == (blames(old problems, line) or is_misplaced(text, line))
+  }
 
   var rows = List<Row>()
   for index, written in text.lines() {
     invariant rows == rows_in(text.lines()[..index])
+    invariant every number: Int {
+      blames(problems, number)
+        == (blames(old problems, number) or (number <= index and is_stray(text.lines(), number)))
+    }
 
     line = index + 1
     content = unicode.trim(written)
