@@ -10,8 +10,7 @@ import io
 import system
 import user
 import ./draft { first_draft, shortfalls }
-import ./recheck { recheck }
-import ./rules { keeps_rules }
+import ./recheck { passes, recheck }
 import ./season { Problem, Season, parse_contracts, parse_episodes }
 import ./table { parse_table }
 
@@ -21,8 +20,7 @@ claim before Snapshot.replace_if_unchanged(_, _, bytes, _) {
   last user.any_editor returned :saved(text)
     and bytes == text.bytes
     and last load_season returned season
-    and parse_table(season, text).problems.is_empty()
-    and keeps_rules(season, parse_table(season, text).reads)
+    and passes(season, text)
 }
 
 claim never uses files except [files.read, user.any_editor, Snapshot.replace_if_unchanged]

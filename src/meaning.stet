@@ -4,16 +4,19 @@ part of table
 
 // Every read that the text shows, from top to bottom and left to right, repeats included.
 pub spec fn reads_shown(season: Season, text: Str) -> List<Read> {
+  opaque
   body_rows(text).flat_map(row => reads_in_row(season, row))
 }
 
 // The line that each of those reads is on.
 pub spec fn lines_of_reads(season: Season, text: Str) -> List<Int> {
+  opaque
   body_rows(text).flat_map(row => lines_in_row(season, row))
 }
 
 // Whether this line can't be understood. A missing header is blamed on the first row, or on line 1.
 pub spec fn is_unclear(season: Season, text: Str, line: Int) -> Bool {
+  opaque
   is_misplaced(text, line)
     or any row in body_rows(text) { row.line == line and not is_clear_row(season, row) }
 }

@@ -126,7 +126,7 @@ fn Rule.limit(self, season: Season, read: Read) -> Int {
 }
 
 // Whether `read` breaks this rule, coming after the `earlier` reads.
-spec fn breaks(rule: Rule, season: Season, earlier: [Read], read: Read) -> Bool {
+pub spec fn breaks(rule: Rule, season: Season, earlier: [Read], read: Read) -> Bool {
   contract = season.contracts.get(read.sponsor) else return false
   episode = season.episodes.get(read.episode) else return false
   match rule {

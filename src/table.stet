@@ -50,7 +50,7 @@ fn escape(name: Str) -> Text { name.replace("|", "\\|") }
 pub fn parse_table(season: Season, text: Str) -> Table {
   claim are_in_season(season, result.reads)
   claim result.reads == reads_shown(season, text)
-  claim result.lines == lines_of_reads(season, text)
+  claim result.lines == lines_of_reads(season, text) and result.lines.size == result.reads.size
   claim every line: Int {
     blames(result.problems, line) == is_unclear(season, text, line)
   }
