@@ -23,6 +23,23 @@ claim before Snapshot.replace_if_unchanged(_, _, bytes, _) {
     and passes(season, text)
 }
 
+// It's saved to PLAN, and that season was read from EPISODES and CONTRACTS after the editor closed.
+claim before Snapshot.replace_if_unchanged(_, path, _, _) {
+  last cli.read<Options> returned options
+    and path == options.plan.path()
+    and last load_season(episodes, contracts) returned _
+    and episodes == options.episodes.path()
+    and contracts == options.contracts.path()
+    and after user.any_editor(_, _, _) returned _ { load_season called }
+}
+
+// The file that it replaces is the one that was there before the editor opened.
+claim before Snapshot.replace_if_unchanged(expected, path, _, _) {
+  last file_changes.snapshot(path, _) returned found
+    and expected == found
+    and after user.any_editor(_, _, _) returned _ { file_changes.snapshot never called }
+}
+
 claim never uses files except [files.read, user.any_editor, Snapshot.replace_if_unchanged]
 
 // Assigns sponsor reads to podcast episodes, opens the plan in your editor, and saves it if it
@@ -99,6 +116,14 @@ fn describe(status: exec.ExitStatus) -> Text {
 fn tell(message: Str) { Log.line(system.unquoted_line(message)) }
 
 fn save_if_valid(episodes: Path, contracts: Path, plan: Path, saved: Snapshot, text: Str) {
+  // A text that passes is saved, unless an input can't be loaded or the write itself fails.
+  claim load_season(episodes, contracts) called
+  claim after load_season(_, _) returned season {
+    if passes(season, text) {
+      Snapshot.replace_if_unchanged(saved, plan, text.bytes) called
+    }
+  }
+
   // The inputs are read again, since they may have changed while the editor was open.
   season = load_season(episodes, contracts)
   problems = recheck(season, text)
@@ -134,6 +159,11 @@ fn wants_to_reopen() -> Bool {
 
 // Returns whether a plan was saved.
 fn edit_plan(episodes: Path, contracts: Path, plan: Path) -> Bool {
+  // Each text that the editor returns is rechecked, and saved if it passes.
+  claim after user.any_editor(_, _, _) returned :saved(text) {
+    save_if_valid(episodes, contracts, plan, _, text) called
+  }
+
   if io.is_same_file(plan, episodes) or io.is_same_file(plan, contracts) {
     fail BadInput { message: "{plan.display()} is an input, so the plan can't be saved there" }
   }
@@ -179,6 +209,11 @@ fn edit_plan(episodes: Path, contracts: Path, plan: Path) -> Bool {
 }
 
 fn main() -> u8 {
+  // Unless it was only asked for help, it exits with 0 just if a plan was saved.
+  claim if cli.read<Options> returned _ {
+    (result == 0) == (Snapshot.replace_if_unchanged returned _)
+  }
+
   options = cli.read<Options>("rotation") catch e { return cli.report(e) }
   was_saved = edit_plan(
     options.episodes.path(),
