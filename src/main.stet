@@ -42,6 +42,13 @@ claim before Snapshot.replace_if_unchanged(expected, path, _, _) {
 
 claim never uses files except [files.read, user.any_editor, Snapshot.replace_if_unchanged]
 
+// The editor is reopened on the last text that it returned.
+claim before user.any_editor(shown, _, _) {
+  after user.any_editor(_, _, _) returned :saved(text) {
+    shown == text or user.any_editor returned :saved(_)
+  }
+}
+
 // Assigns sponsor reads to podcast episodes, opens the plan in your editor, and saves it if it
 // keeps every rule.
 data Options {
@@ -115,6 +122,16 @@ fn describe(status: exec.ExitStatus) -> Text {
 // Prints one line on standard error, with any control characters escaped.
 fn tell(message: Str) { Log.line(system.unquoted_line(message)) }
 
+fn tell_problems(problems: [Problem]) {
+  claim every problem in problems { tell("line {problem.line}: {problem.message}") called }
+
+  for at, problem in problems {
+    invariant every told in problems[..at] { tell("line {told.line}: {told.message}") called }
+
+    tell("line {problem.line}: {problem.message}")
+  }
+}
+
 fn save_if_valid(episodes: Path, contracts: Path, plan: Path, saved: Snapshot, text: Str) {
   // A text that passes is saved, unless an input can't be loaded or the write itself fails.
   claim load_season(episodes, contracts) called
@@ -164,6 +181,21 @@ fn edit_plan(episodes: Path, contracts: Path, plan: Path) -> Bool {
     save_if_valid(episodes, contracts, plan, _, text) called
   }
 
+  // A text that fails has each of its problems told, with its line, and then I'm asked.
+  claim before wants_to_reopen() {
+    after recheck(_, _) returned problems { problems.is_empty() or tell_problems(problems) called }
+  }
+
+  claim after recheck(_, _) returned problems { problems.is_empty() or wants_to_reopen called }
+  claim after wants_to_reopen() returned true { user.any_editor called }
+
+  // If nothing is saved, the last text is printed, unless it's what the editor was first given.
+  claim if succeeds and not result {
+    last starting_text returned original and after user.any_editor(_, _, _) returned :saved(text) {
+      text == original or io.write_stdout(text.bytes) called or user.any_editor returned :saved(_)
+    }
+  }
+
   if io.is_same_file(plan, episodes) or io.is_same_file(plan, contracts) {
     fail BadInput { message: "{plan.display()} is an input, so the plan can't be saved there" }
   }
@@ -172,15 +204,17 @@ fn edit_plan(episodes: Path, contracts: Path, plan: Path) -> Bool {
   original = starting_text(load_season(episodes, contracts), plan, saved)
   var text = copy original
   loop {
+    invariant after user.any_editor(_, _, _) returned :saved(edited) {
+      text == edited or user.any_editor returned :saved(_)
+    }
+
     {
       text = open_editor(text)
       save_if_valid(episodes, contracts, plan, saved, text)
       return true
     } catch e {
       match e {
-        Refused(refused) => for problem in refused.problems {
-          tell("line {problem.line}: {problem.message}")
-        }
+        Refused(refused) => tell_problems(refused.problems)
         BadInput(bad) => tell(bad.message)
         io.Error { reason: :changed, .. } => {
           tell("{plan.display()} was changed while you were editing it")
