@@ -117,6 +117,29 @@ test "a saved plan is opened as it is, and outlasts a bad edit" with scenarios {
   })
 }
 
+test "a saved plan is replaced by an edit that passes" with scenarios {
+  with_tool([good_plan], () => {
+    write_file("plan.txt", bad_plan)
+    expect run_command(command).exit_code == 0
+    expect read_file("/tmp/shown-1") == bad_plan
+    expect read_file("plan.txt") == good_plan
+  })
+}
+
+test "a row that's pasted twice isn't saved, and each of its problems is printed" with scenarios {
+  pasted = header + "|1|2027-02-15|Kale|||\n".repeat(2) + "oops\n"
+  with_tool([pasted], () => {
+    problems = """
+      line 3: Kale in the pre-roll shares the slot with Kale on line 2
+      line 3: Kale in the pre-roll is over its cap of 1 read an episode
+      line 4: a row starts with |, and a comment with #
+      """
+    expect run_command(command, input: "n\n")
+      == CommandResult { exit_code: 1, stdout: pasted, stderr: "{problems}\n{question}{gave_up}" }
+    expect read_file("plan.txt") is none
+  })
+}
+
 test "text that isn't UTF-8 is refused, since it couldn't be saved as written" with scenarios {
   with_tool([], () => {
     write_file("/tmp/typed-1", concat([header, "# caf", [u8(0xe9)]]))
@@ -134,6 +157,22 @@ test "a contract that changes while the editor is open is the one that counts" w
     expect process.wait_for_exit(1m) == 1
     expect process.stderr().starts_with("line 5: Kale in the post-roll is too close")
     expect read_file("plan.txt") is none
+  })
+}
+
+test "an input that breaks while the editor is open doesn't cost the edit" with scenarios {
+  with_tool([good_plan], () => {
+    process = start_command(command)
+    _ = tasks.sleep(500ms)
+    write_file("contracts.csv", contracts.replace("Kale,food", "Kale,"))
+    _ = tasks.sleep(2s)
+    expect process.stderr() == "contracts.csv: line 4: the category is blank\n{question}"
+    expect read_file("plan.txt") is none
+
+    write_file("contracts.csv", contracts)
+    process.type_text("y\n")
+    expect process.wait_for_exit(1m) == 0
+    expect read_file("plan.txt") == good_plan
   })
 }
 
@@ -158,6 +197,29 @@ test "whatever fails, the plan is the old one or the new one" with scenarios {
     settings: ["EDITOR=true"],
     files: files,
     other_programs: _ => 0,
+    () => { check_all_or_nothing(command) },
+  )
+}
+
+// Unlike `fake_editor`, this leaves no files of its own.
+fn type_good_plan(_name: Str) -> u8 {
+  file: Path = "{Env.get("APP_FILE") else panic("the editor is given a file")}"
+  io.save(file, good_plan) catch _ { return 1 }
+  0
+}
+
+test "whatever fails, a saved plan is kept or is wholly replaced" with scenarios {
+  files: [(Str, [u8])] = [
+    ("episodes.csv", episodes),
+    ("contracts.csv", contracts),
+    ("plan.txt", header),
+  ]
+  scenarios.run(
+    main,
+    autostart: false,
+    settings: ["EDITOR=ed"],
+    files: files,
+    other_programs: type_good_plan,
     () => { check_all_or_nothing(command) },
   )
 }
