@@ -1,5 +1,6 @@
 // What a plan's text means. `parse_table` is proved to follow this definition, which never runs.
-// It shares `name_key`, `split_cells`, `flaw_in` and `is_header` with the parser.
+// It shares `name_key`, `flaw_in` and `is_header` with the parser, and those are only tested. It
+// also shares `split_cells`, which has its own claims.
 part of table
 
 // Every read that the text shows, from top to bottom and left to right, repeats included.
@@ -109,4 +110,17 @@ spec fn sponsors_shown(cell: Str, keys: [Text]) -> List<Size> {
   require keys.size <= 1 << 48
 
   names_in(cell, keys).map(name => keys.find(name_key(name)) else 0)
+}
+
+// Nothing after a row's last bar means no cell there.
+spec fn cells_of(pieces: [Text]) -> List<Str> {
+  cells = if pieces.last() == "" { pieces[..pieces.size - 1] } else { pieces }
+  cells.map(cell => unicode.trim(cell))
+}
+
+// Writes the pieces out again, with a bar after each.
+spec fn with_bars(pieces: [Text]) -> [u8] { pieces.flat_map(piece => escaped(piece) + ['|']) }
+
+spec fn escaped(piece: [u8]) -> [u8] {
+  piece.flat_map(byte => if byte == '|' { ['\\', '|'] } else { [byte] })
 }

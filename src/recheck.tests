@@ -58,8 +58,21 @@ test "a line that can't be understood is never skipped" {
   expect problems_in(header + row) == ["2: {expected}"]
 }
 
+test "no character that could hide a row or turn it around gets through" {
+  mark = each("\u{0}", "\u{8}", "\u{b}", "\u{c}", "\u{1b}", "\u{85}", "\u{2028}", "\u{202e}")
+  line = each("{mark}", "# note{mark}|1|2027-02-15|Acme|Doze||", "|1|2027-02-15|Acme|||{mark}")
+  expect problems_in(header + line) == ["2: this has a control character"]
+}
+
 test "the header can't be dropped or rearranged" {
-  expect problems_in(each("", "|1|2027-02-15||||", "|episode|date|mid-roll|pre-roll|post-roll|"))
+  text = each(
+    "",
+    "|1|2027-02-15||||",
+    "|episode|date|mid-roll|pre-roll|post-roll|",
+    "|episode|date|pre-roll|mid-roll|",
+    "|episode|date|pre-roll|mid-roll|post-roll|Acme|",
+  )
+  expect problems_in(text)
     == ["1: the table has to start with | episode | date | pre-roll | mid-roll | post-roll |"]
 }
 

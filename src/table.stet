@@ -215,21 +215,37 @@ fn flaw_in(line: Str) -> Str? {
   none
 }
 
-// Splits what follows a row's first bar. The last bar is optional, and `\|` is a bar in a name.
+// Splits what follows a row's first bar. The last bar is optional.
 fn split_cells(row: Str) -> List<Text> {
-  var cells = List<Text>(), cell = ""
+  claim result == cells_of(split_at_bars(row))
+
+  var pieces = split_at_bars(row)
+  if pieces.last() is some(last) and last.is_empty() { _ = pieces.pop() }
+  pieces.map(piece => Text(unicode.trim(piece)))
+}
+
+// `\|` is a bar in a name.
+fn split_at_bars(row: Str) -> List<Text> {
+  // Putting the bars back gives the row, so nothing in it is lost or moved.
+  claim with_bars(result) == row.bytes + ['|']
+  claim every at in 0..result.size - 1 { not result[at].ends_with("\\") }
+
+  var pieces = List<Text>(), piece = ""
   for c in row.chars {
+    invariant with_bars(pieces) + escaped(piece) + _rest.bytes == row.bytes
+    invariant every done in pieces { not done.ends_with("\\") }
+
     if c != '|' {
-      cell.push_char(c)
-    } else if cell.ends_with("\\") {
-      cell.truncate(cell.size - 1)
-      cell.push('|')
+      piece.push_char(c)
+    } else if piece.ends_with("\\") {
+      piece.truncate(piece.size - 1)
+      piece.push('|')
     } else {
-      cells.push(unicode.trim(cell))
-      cell.clear()
+      pieces.push(piece)
+      piece = ""
     }
   }
 
-  if not cell.is_empty() { cells.push(unicode.trim(cell)) }
-  cells
+  pieces.push(piece)
+  pieces
 }
