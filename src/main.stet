@@ -125,11 +125,7 @@ fn tell(message: Str) { Log.line(system.unquoted_line(message)) }
 fn tell_problems(problems: [Problem]) {
   claim every problem in problems { tell("line {problem.line}: {problem.message}") called }
 
-  for at, problem in problems {
-    invariant every told in problems[..at] { tell("line {told.line}: {told.message}") called }
-
-    tell("line {problem.line}: {problem.message}")
-  }
+  for problem in problems { tell("line {problem.line}: {problem.message}") }
 }
 
 fn save_if_valid(episodes: Path, contracts: Path, plan: Path, saved: Snapshot, text: Str) {

@@ -169,6 +169,7 @@ pub fn find_breaches(season: Season, reads: [Read]) -> List<Breach> {
   for at, read in reads {
     invariant breaches.is_empty() == keeps_rules(season, reads[..at])
 
+    // No breach so far was missed. Without this, the proof takes the longer search.
     invariant every done in 0..at {
       every rule: Rule {
         if breaks(rule, season, reads[..done], reads[done]) {

@@ -81,7 +81,6 @@ pub fn parse_contracts(text: Str) -> List<Contract> {
 
   var contracts = List<Contract>(), first_lines = Map<Text, Int>()
   for row in parse_rows(text, ["sponsor", "category", "reads", "per_episode", "per_month"]) {
-    invariant contracts.all_distinct(contract => name_key(contract.sponsor))
     invariant every contract in contracts { first_lines.has(name_key(contract.sponsor)) }
 
     contracts.push(Contract {

@@ -60,7 +60,6 @@ pub fn parse_table(season: Season, text: Str) -> Table {
   var problems = List<Problem>(), reads = List<Read>(), lines = List<Int>()
   rows = parse_rows(text, edit problems)
   for at, row in rows {
-    invariant are_in_season(season, reads)
     invariant reads == rows[..at].flat_map(done => reads_in_row(season, done))
     invariant lines == rows[..at].flat_map(done => lines_in_row(season, done))
     invariant every line: Int {
