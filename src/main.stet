@@ -137,6 +137,8 @@ fn save_if_valid(episodes: Path, contracts: Path, plan: Path, saved: Snapshot, t
     }
   }
 
+  claim after load_season(_, _) returned season { recheck(season, text) called }
+
   // The inputs are read again, since they may have changed while the editor was open.
   season = load_season(episodes, contracts)
   problems = recheck(season, text)
@@ -172,7 +174,8 @@ fn wants_to_reopen() -> Bool {
 
 // Returns whether a plan was saved.
 fn edit_plan(episodes: Path, contracts: Path, plan: Path) -> Bool {
-  // Each text that the editor returns is rechecked, and saved if it passes.
+  // The editor is opened, and each text that it returns is rechecked, and saved if it passes.
+  claim if succeeds { user.any_editor called }
   claim after user.any_editor(_, _, _) returned :saved(text) {
     save_if_valid(episodes, contracts, plan, _, text) called
   }
@@ -239,10 +242,9 @@ fn edit_plan(episodes: Path, contracts: Path, plan: Path) -> Bool {
 }
 
 fn main() -> u8 {
-  // Unless it was only asked for help, it exits with 0 just if a plan was saved.
-  claim if cli.read<Options> returned _ {
-    (result == 0) == (Snapshot.replace_if_unchanged returned _)
-  }
+  // Once its arguments are read, it edits the plan, and exits with 0 just if a plan was saved.
+  claim cli.read<Options> failed _ or edit_plan called
+  claim cli.read<Options> failed _ or (result == 0) == (Snapshot.replace_if_unchanged returned _)
 
   options = cli.read<Options>("rotation") catch e { return cli.report(e) }
   was_saved = edit_plan(
