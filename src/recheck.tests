@@ -124,7 +124,13 @@ table Day       | date: Str {
 }
 
 type Pick = Size where it < 4  // an episode or a sponsor
-type Cell = List<Pick> where it.size <= 4
+
+// A cell holds the first `size` of its sponsors. A generated list this deep rarely has three items.
+data Cell { sponsors: [Pick; 4] = [0; 4], size: CellSize = 0 }
+type CellSize = Size where it <= 4
+
+fn Cell.named(self) -> [Pick] { @sponsors[..@size] }
+
 type Line = row(Pick, [Cell; 3]) | one_read(Pick, Pick) | row_again | comment | blank
 type Lines = List<Line> where it.size <= 10
 
@@ -185,11 +191,12 @@ test "the recheck agrees with a plain model, line by line" (
 ) {
   var text: List<Text> = List.filled(comments_on_top, "# |1|2027-02-01|S0|S0|S0|")
   text.push(header.trim_end())
-  var reads = List<Written>(), row: (Pick, [Cell; 3]) = (0, [[], [], []])
+  var reads = List<Written>(), row: (Pick, [Cell; 3]) = (0, [Cell {}; 3])
   for line in lines {
     match line {
       :row(episode, cells) => row = (episode, cells)
-      :one_read(episode, sponsor) => row = (episode, [[], [sponsor], []])
+      :one_read(episode, sponsor) =>
+        row = (episode, [Cell {}, Cell { sponsors: [sponsor; 4], size: 1 }, Cell {}])
       :row_again => {}
       :comment | :blank => {
         text.push(if line is :comment { " # S0" } else { "" })
@@ -198,10 +205,10 @@ test "the recheck agrees with a plain model, line by line" (
     }
 
     (episode, cells) = row
-    names = cells.map(cell => cell.map(sponsor => "s{sponsor}").join(", "))
+    names = cells.map(cell => cell.named().map(sponsor => "s{sponsor}").join(", "))
     text.push("| {episode + 1} | {days[episode].date} | {names.join(" | ")} |")
     for column, cell in cells {
-      for sponsor in cell {
+      for sponsor in cell.named() {
         reads.push(Written { line: text.size, episode, slot: slots[column], sponsor })
       }
     }
