@@ -29,7 +29,9 @@
 - In the table, the header has to stay, and a row's date has to be the episode list's. Rows may be
   reordered, deleted (the episode then has no reads) or repeated (their reads add up). A `|` in a name
   is written `\|`.
-- Text that isn't UTF-8, or has a control character other than a tab, fails the recheck.
+- Text that isn't UTF-8, or has a control character other than a tab, fails the recheck. Bytes that
+  aren't UTF-8 come back as U+FFFD when the text is reopened or printed.
+- Without the header, the rows aren't checked until it's put back.
 - A broken rule is blamed on the later read in the table, which may not be the one that was edited.
 - Each recheck rereads the episode list and the contracts.
 - Closing the editor without a change accepts the text. An editor that exits with an error, as after
