@@ -22,6 +22,7 @@ const bad_plan = "{header}|1|2027-02-15|Acme|||\n|2|2027-02-22|Doze|||\n"
 const clash = "line 3: Doze in the pre-roll is too close to its beds competitor Acme on line 2\n"
 const question = "Reopen your text? [Y/n] "
 const gave_up = "Nothing was saved. Here's the text that was last rechecked:\n"
+const kept_in = "The text that was last rechecked is kept in "
 
 // An editor that stays open for a second. The Nth time that it's opened, it copies its text to
 // /tmp/shown-N, replaces it with /tmp/typed-N if there is one, and fails if /tmp/fails-N exists.
@@ -52,6 +53,12 @@ fn with_tool(typed: [Str], scene: fn()) {
       scene()
     },
   )
+}
+
+// The file that the program last said it kept the text in.
+fn copy_named_in(stderr: Str) -> Str? {
+  line = try stderr.lines().last_where(line => line.starts_with(kept_in))
+  line.trim_prefix(kept_in)
 }
 
 test "a draft that's left as it is gets saved" with scenarios {
@@ -94,6 +101,29 @@ test "an edit isn't lost if the editor fails when it's reopened" with scenarios 
     write_file("/tmp/fails-2", "")
     result = run_command(command, input: "y\n")
     expect result.exit_code == 1 and result.stdout == bad_plan
+  })
+}
+
+test "an edit isn't lost if the program is stopped at the question" with scenarios {
+  with_tool([bad_plan, bad_plan + "# again"], () => {
+    process = start_command(command)
+    process.type_text("y\n")
+    _ = tasks.sleep(5s)
+    expect process.stderr().ends_with(question)
+    process.signal(each(:int, :hup, :term, :kill))
+    expect process.wait_for_exit(1m) is not none
+    expect copy_named_in(process.stderr()) is some(file) and read_file(file) == bad_plan + "# again"
+    expect read_file("plan.txt") is none
+  })
+}
+
+test "an edit isn't lost if it can't be printed" with scenarios {
+  with_tool([bad_plan], () => {
+    process = start_command(command)
+    process.close_output()
+    process.type_text("n\n")
+    expect process.wait_for_exit(1m) is not none
+    expect copy_named_in(process.stderr()) is some(file) and read_file(file) == bad_plan
   })
 }
 
