@@ -180,6 +180,14 @@ fn edit_plan(episodes: Path, contracts: Path, plan: Path) -> Bool {
     save_if_valid(episodes, contracts, plan, _, text) called
   }
 
+  // An edit is written to disk before anything else is done with it, so that it outlasts the
+  // program, however that ends.
+  claim before save_if_valid(_, _, _, _, text) {
+    last starting_text returned original
+      and (text == original
+        or (after user.any_editor(_, _, _) returned _ { io.save_private(_, text.bytes) called }))
+  }
+
   // A text that fails has each of its problems told, with its line, and then I'm asked.
   claim before wants_to_reopen() {
     after recheck(_, _) returned problems { problems.is_empty() or tell_problems(problems) called }
