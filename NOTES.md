@@ -15,6 +15,7 @@
 4. No sponsor gets more reads than its contract.
 5. A plan that passes the recheck is saved exactly as I wrote it, and one that fails is never saved.
 6. When my plan fails, I'm told the line of each broken rule, and I can reopen what I wrote.
+7. Edits that aren't saved aren't lost, even if the program is stopped at the question.
 
 ## Other rules
 - Every episode has the three slots. Back-to-back means next in date order, however many days apart,
@@ -37,4 +38,6 @@
 - Closing the editor without a change accepts the text. An editor that exits with an error, as after
   vim's `:cq`, saves nothing, and any changes stay in a temporary file that's named.
 - At the question, the end of input means no. Ctrl-C there quits without printing the text.
+- The copy of an unsaved edit is private to its user, and each run has its own. A later run neither
+  opens nor removes it. A copy that can't be written is reported, and doesn't stop a save.
 - If the plan's file changes while it's being edited, it isn't overwritten, and the edits are printed.

@@ -4,6 +4,7 @@
 must be proved
 
 import cli
+import clock
 import exec
 import file_changes { Snapshot }
 import io
@@ -40,7 +41,20 @@ claim before Snapshot.replace_if_unchanged(expected, path, _, _) {
     and after user.any_editor(_, _, _) returned _ { file_changes.snapshot never called }
 }
 
-claim never uses files except [files.read, user.any_editor, Snapshot.replace_if_unchanged]
+claim never uses files except [
+  files.read,
+  user.any_editor,
+  Snapshot.replace_if_unchanged,
+  keep_copy,
+  remove_copy,
+]
+
+// The copy of an edit has a path of its own, and is only removed once the plan has been saved.
+claim before keep_copy(path, _) { last new_copy_path returned made and path == made }
+
+claim before remove_copy(path) {
+  last new_copy_path returned made and path == made and Snapshot.replace_if_unchanged returned _
+}
 
 // The editor is reopened on the last text that it returned.
 claim before user.any_editor(shown, _, _) {
@@ -116,6 +130,30 @@ fn describe(status: exec.ExitStatus) -> Text {
     :killed(signal) => "was ended by signal {signal}"
     :not_runnable | :failed(_) => "couldn't be started"
     :timed_out | :needs_terminal | :too_large | :canceled => "was stopped"
+  }
+}
+
+// The editor's own file is removed as it closes, so until an edit is saved, it's kept in this one.
+fn new_copy_path() -> Path {
+  "{io.temp_folder()}/rotation-unsaved-{clock.random_id(1 << 48).hex(12)}.txt"
+}
+
+// Returns whether it was kept. A plan can be saved without its copy, so a failure is only told.
+fn keep_copy(path: Path, text: Str) -> Bool {
+  claim io.save_private(path, text.bytes) called
+  claim never uses files except [io.save_private]
+
+  io.save_private(path, text) catch e {
+    tell("couldn't keep a copy of your text: {e.unquoted()}")
+    return false
+  }
+
+  true
+}
+
+fn remove_copy(path: Path) {
+  io.remove(path) catch e {
+    tell("couldn't remove the copy of your text: {e.unquoted()}")
   }
 }
 
@@ -209,15 +247,19 @@ fn edit_plan(episodes: Path, contracts: Path, plan: Path) -> Bool {
 
   saved = file_changes.snapshot(plan)
   original = starting_text(load_season(episodes, contracts), plan, saved)
-  var text = copy original
+  copy_path = new_copy_path()
+  var text = copy original, is_kept = false
   loop {
     invariant after user.any_editor(_, _, _) returned :saved(edited) {
       text == edited or user.any_editor returned :saved(_)
     }
 
+    var can_reopen = true
     {
       text = open_editor(text)
+      is_kept = text != original and keep_copy(copy_path, text)
       save_if_valid(episodes, contracts, plan, saved, text)
+      remove_copy(copy_path)
       return true
     } catch e {
       match e {
@@ -225,20 +267,24 @@ fn edit_plan(episodes: Path, contracts: Path, plan: Path) -> Bool {
         BadInput(bad) => tell(bad.message)
         io.Error { reason: :changed, .. } => {
           tell("{plan.display()} was changed while you were editing it")
-          break
+          can_reopen = false
         }
         io.Error(error) => tell(error.unquoted())
         NoEdit(no_edit) => {
           tell(no_edit.message)
-          break
+          can_reopen = false
         }
       }
     }
 
-    if not wants_to_reopen() { break }
+    if is_kept {
+      tell("The text that was last rechecked is kept in {copy_path.display()}")
+    }
+
+    if not can_reopen or not wants_to_reopen() { break }
   }
 
-  // Edits that can't be saved are printed, so that they still aren't lost.
+  // Edits that can't be saved are printed too, since their copy may have failed.
   if text == original {
     tell("Nothing was saved.")
   } else {

@@ -1,7 +1,7 @@
 // These tests run the real main on a simulated machine.
 import tasks
 import server/scenarios {
-  CommandResult, check_all_or_nothing, read_file, run_command, start_command, write_file,
+  CommandResult, check_all_or_nothing, main_host, read_file, run_command, start_command, write_file,
 }
 
 const command = "episodes.csv contracts.csv plan.txt"
@@ -55,11 +55,14 @@ fn with_tool(typed: [Str], scene: fn()) {
   )
 }
 
-// The file that the program last said it kept the text in.
-fn copy_named_in(stderr: Str) -> Str? {
-  line = try stderr.lines().last_where(line => line.starts_with(kept_in))
+// The file that the program said it kept the text in. Part of its name is random.
+fn copy_named_in(stderr: Str) -> Str {
+  line =
+    stderr.lines().first_where(line => line.starts_with(kept_in)) else panic("no copy was named")
   line.trim_prefix(kept_in)
 }
+
+fn kept_line(stderr: Str) -> Text { "{kept_in}{copy_named_in(stderr)}\n" }
 
 test "a draft that's left as it is gets saved" with scenarios {
   with_tool([], () => {
@@ -80,7 +83,9 @@ test "a plan that fails is reopened as it was written, until it passes" with sce
   with_tool([bad_plan, bad_plan + "# again", good_plan], () => {
     result = run_command(command, input: "what?\n\n YES \n")
     expect result.exit_code == 0
-    expect result.stderr == clash + question + question + clash + question
+    kept = kept_line(result.stderr)
+    expect result.stderr == clash + kept + question + question + clash + kept + question
+    expect read_file(copy_named_in(result.stderr)) is none
     expect read_file("/tmp/shown-2") == bad_plan
     expect read_file("/tmp/shown-3") == bad_plan + "# again"
     expect read_file("plan.txt") == good_plan
@@ -90,8 +95,10 @@ test "a plan that fails is reopened as it was written, until it passes" with sce
 test "a plan that fails and isn't reopened is printed, and never saved" with scenarios {
   with_tool([bad_plan], () => {
     (input, echo) = each(("n\n", ""), ("No\n", ""), ("", "no\n"))
-    expect run_command(command, input: input)
-      == CommandResult { exit_code: 1, stdout: bad_plan, stderr: clash + question + echo + gave_up }
+    result = run_command(command, input: input)
+    stderr = clash + kept_line(result.stderr) + question + echo + gave_up
+    expect result == CommandResult { exit_code: 1, stdout: bad_plan, stderr }
+    expect read_file(copy_named_in(stderr)) == bad_plan
     expect read_file("plan.txt") is none
   })
 }
@@ -112,7 +119,7 @@ test "an edit isn't lost if the program is stopped at the question" with scenari
     expect process.stderr().ends_with(question)
     process.signal(each(:int, :hup, :term, :kill))
     expect process.wait_for_exit(1m) is not none
-    expect copy_named_in(process.stderr()) is some(file) and read_file(file) == bad_plan + "# again"
+    expect read_file(copy_named_in(process.stderr())) == bad_plan + "# again"
     expect read_file("plan.txt") is none
   })
 }
@@ -123,18 +130,31 @@ test "an edit isn't lost if it can't be printed" with scenarios {
     process.close_output()
     process.type_text("n\n")
     expect process.wait_for_exit(1m) is not none
-    expect copy_named_in(process.stderr()) is some(file) and read_file(file) == bad_plan
+    expect read_file(copy_named_in(process.stderr())) == bad_plan
   })
 }
 
 test "an edit isn't lost if it can't be written" with scenarios {
   with_tool([good_plan], () => {
-    expect run_command("episodes.csv contracts.csv nowhere/plan.txt", input: "n\n")
-      == CommandResult {
-        exit_code: 1,
-        stdout: good_plan,
-        stderr: "nowhere/plan.txt: no such file or folder\n{question}{gave_up}",
-      }
+    result = run_command("episodes.csv contracts.csv nowhere/plan.txt", input: "n\n")
+    expect result == CommandResult {
+      exit_code: 1,
+      stdout: good_plan,
+      stderr: "nowhere/plan.txt: no such file or folder\n{kept_line(result.stderr)}{question}{gave_up}",
+    }
+  })
+}
+
+test "a copy that can't be kept is reported, and doesn't stop the save" with scenarios {
+  with_tool([bad_plan, good_plan], () => {
+    process = start_command(command)
+    _ = tasks.sleep(2s)
+    file = Text(copy_named_in(process.stderr()))
+    main_host().edit_disk(disk => disk.denied.push(file))
+    process.type_text("y\n")
+    expect process.wait_for_exit(1m) == 0
+    expect process.stderr().contains("{question}couldn't keep a copy of your text: {file}")
+    expect read_file("plan.txt") == good_plan
   })
 }
 
@@ -164,8 +184,9 @@ test "a row that's pasted twice isn't saved, and each of its problems is printed
       line 3: Kale in the pre-roll is over its cap of 1 read an episode
       line 4: a row starts with |, and a comment with #
       """
-    expect run_command(command, input: "n\n")
-      == CommandResult { exit_code: 1, stdout: pasted, stderr: "{problems}\n{question}{gave_up}" }
+    result = run_command(command, input: "n\n")
+    stderr = "{problems}\n{kept_line(result.stderr)}{question}{gave_up}"
+    expect result == CommandResult { exit_code: 1, stdout: pasted, stderr }
     expect read_file("plan.txt") is none
   })
 }
@@ -196,7 +217,8 @@ test "an input that breaks while the editor is open doesn't cost the edit" with 
     _ = tasks.sleep(500ms)
     write_file("contracts.csv", contracts.replace("Kale,food", "Kale,"))
     _ = tasks.sleep(2s)
-    expect process.stderr() == "contracts.csv: line 4: the category is blank\n{question}"
+    kept = kept_line(process.stderr())
+    expect process.stderr() == "contracts.csv: line 4: the category is blank\n{kept}{question}"
     expect read_file("plan.txt") is none
 
     write_file("contracts.csv", contracts)
@@ -213,7 +235,9 @@ test "of two producers who edit at once, the second doesn't overwrite the first"
     second = start_command(command)
     expect first.wait_for_exit(1m) == 0
     expect second.wait_for_exit(1m) == 1
-    expect second.stderr() == "plan.txt was changed while you were editing it\n{gave_up}"
+    kept = kept_line(second.stderr())
+    expect second.stderr() == "plan.txt was changed while you were editing it\n{kept}{gave_up}"
+    expect read_file(copy_named_in(kept)) == header
     expect second.stdout() == header
     expect read_file("plan.txt") == good_plan
   })

@@ -20,6 +20,8 @@ test "$code" = 1
 test ! -e plan.txt
 cmp bad out
 grep -qxF 'line 3: Doze in the pre-roll is too close to its beds competitor Acme on line 2' err
+cmp bad "$TMPDIR"/rotation-unsaved-*.txt
+rm "$TMPDIR"/rotation-unsaved-*.txt
 
 echo y | "$PROGRAM" episodes.csv contracts.csv plan.txt > out 2> err
 cmp good plan.txt
