@@ -54,6 +54,23 @@ test "a character that can't be seen doesn't make another category" {
   expect parse_contracts("{header}Acme,{pasted},1,1,1")[0].category == "beds"
 }
 
+test "a character that can't be seen doesn't make another sponsor or episode" {
+  expect parse_contracts("{header}Acme,beds,2,1,1\nAcme\u{200b},food,2,1,1") fails Problem {
+    line: 3,
+    message: "the sponsor \"Acme\u{200b}\" is already on line 2",
+  }
+
+  expect parse_episodes("episode,date\n1,2027-01-04\n1\u{200b},2027-01-04") fails Problem {
+    line: 3,
+    message: "the episode \"1\u{200b}\" is already on line 2",
+  }
+}
+
+test "a name that can't be seen is blank" {
+  (row, column) = each(("\u{200b},beds,1,1,1", "sponsor"), ("Acme,\u{200b},1,1,1", "category"))
+  expect parse_contracts(header + row) fails Problem { line: 2, message: "the {column} is blank" }
+}
+
 test "names that read differently are different" {
   (one, other) =
     each(("café", "cafe"), ("S1", "S2"), ("a b", "ab"), ("A&B", "A+B"), ("寝具", "食品"))
