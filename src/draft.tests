@@ -54,3 +54,48 @@ test "so does any other name that the inputs allow" (name: Text) {
     expect_round_trip(name) catch Problem(_) {}
   }
 }
+
+// A soft hyphen, joiners, a filler, zero-width spaces, a variation selector and a tag.
+const invisible_chars: List<Char> =
+  "\u{ad}\u{34f}\u{200c}\u{200d}\u{2060}\u{3164}\u{200b}\u{feff}\u{fe0f}\u{e0020}".char_list()
+
+// Each mark is a place in the text, and the invisible character that goes there.
+fn with_marks(text: Str, marks: [(u8, u8)]) -> Text {
+  var chars = text.char_list()
+  for (place, mark) in marks {
+    chars.insert(Int(place) % (chars.size + 1), invisible_chars[Int(mark) % invisible_chars.size])
+  }
+
+  chars.map(c => "{c}").join("")
+}
+
+// What's made of these two episodes, two sponsors and a category, and of a plan that uses them.
+fn outcome(listed: [Text], typed: [Text]) -> Text {
+  season = Season.new(
+    parse_episodes("episode,date\n{listed[0]},2027-01-04\n{listed[1]},2027-01-11"),
+    parse_contracts(
+      "sponsor,category,reads,per_episode,per_month\n{listed[2]},a b,1,1,1\n{listed[3]},{listed[4]},1,1,1"
+    ),
+  ) catch Problem(problem) {
+    return "refused on line {problem.line}"
+  }
+
+  plan = "|episode|date|pre-roll|mid-roll|post-roll|\n"
+    + "|{typed[0]}|2027-01-04|{typed[2]}|||\n|{typed[1]}|2027-01-11|{typed[3]}|||"
+  "{parse_table(season, plan).reads}, {recheck(season, plan).map(problem => problem.line)}"
+}
+
+test "names that look the same are treated the same" (
+  listed: List<(u8, u8)>,
+  typed: List<(u8, u8)>,
+) {
+  episode = each("two", "one", " ")
+  sponsor = each("Doze", "Café Co", " ")
+  category = each("food", "a b", " ")
+  names: List<Text> = ["one", episode, "Café Co", sponsor, category]
+  marked = each(0..5)
+  var in_files = copy names, in_plan = copy names
+  in_files[marked] = with_marks(names[marked], listed)
+  in_plan[marked] = with_marks(names[marked], typed)
+  expect outcome(in_files, in_plan) == outcome(names, names)
+}
