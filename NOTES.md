@@ -20,9 +20,9 @@
 ## Other rules
 - Every episode has the three slots. Back-to-back means next in date order, however many days apart,
   and episodes on one date go in the order they're listed.
-- Names and categories match whatever their case or spacing. A name can't be blank, be listed twice
-  or hold a control character. In a category, invisible characters such as a zero-width space are
-  ignored.
+- Names and categories match whatever their case, extra spaces or invisible characters, such as a
+  zero-width space. A name can't be blank, be listed twice, or hold a control character or a mark
+  that sets the text's direction.
 - A limit of 0 allows no reads. There's no value for "no cap", so give a large number.
 - The draft spreads each sponsor's reads over the season and rotates them through the slots. When
   they don't all fit, it may give up a few reads in all so that one sponsor doesn't bear the whole

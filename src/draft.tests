@@ -45,7 +45,7 @@ fn expect_round_trip(name: Str) {
 
 test "a name that looks like the table's own marks comes back unchanged" {
   expect_round_trip(
-    each("#12", "a | b", "|", `a\`, `a\|b`, `\\|`, "A, B", "episode", "寝具", "\u{feff}")
+    each("#12", "a | b", "|", `a\`, `a\|b`, `\\|`, "A, B", "episode", "寝具", "\u{feff}a")
   )
 }
 

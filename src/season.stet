@@ -9,7 +9,7 @@ pub data Episode { name: Text, date: time.Date }
 
 pub data Contract {
   sponsor: Text,
-  category: Text,  // This is a `category_key`, so that `==` finds competitors.
+  category: Text,  // This is a `name_key`, so that `==` finds competitors.
   reads: Count,
   per_episode: Count,
   per_month: Count,
@@ -45,18 +45,15 @@ pub spec fn blames(problems: [Problem], line: Int) -> Bool {
   any problem in problems { problem.line == line }
 }
 
-// Names are the same if they differ only in case, in spacing or in how an accent was typed.
-pub fn name_key(name: Str) -> Text { unicode.name_key(unicode.words(name).join(" ")) }
-
-// A name that doesn't match is reported, but a category that doesn't match just lets competitors
-// meet. So characters that can't be seen, as in text pasted from a web page, don't count in one.
-fn category_key(category: Str) -> Text {
+// Names are the same if they differ only in case, in spacing, in how an accent was typed, or in
+// characters that can't be seen, as in text pasted from a web page.
+pub fn name_key(name: Str) -> Text {
   var visible = ""
-  for c in category.chars {
+  for c in name.chars {
     if not unicode.is_default_ignorable(c) { visible.push_char(c) }
   }
 
-  name_key(visible)
+  unicode.name_key(unicode.words(visible).join(" "))
 }
 
 pub fn parse_episodes(text: Str) -> List<Episode> {
@@ -85,7 +82,7 @@ pub fn parse_contracts(text: Str) -> List<Contract> {
 
     contracts.push(Contract {
       sponsor: row.unique_name("sponsor", edit first_lines),
-      category: category_key(row.name("category")),
+      category: name_key(row.name("category")),
       reads: row.count("reads"),
       per_episode: row.count("per_episode"),
       per_month: row.count("per_month"),
@@ -133,7 +130,7 @@ fn Row.problem(self, message: Str) -> Problem { Problem { line: @line, message }
 // A name has to fit on one line of the plan, and come back from the editor as it went in.
 fn Row.name(self, column: Str) -> Text {
   name = @cell(column)
-  if name.is_empty() { fail @problem("the {column} is blank") }
+  if name_key(name).is_empty() { fail @problem("the {column} is blank") }
   if name.char_list().any(c => c.is_unsafe_to_print() or c == '\u{fffd}') {
     fail @problem("the {column} has a control character or a damaged one")
   }

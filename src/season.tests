@@ -67,7 +67,8 @@ test "a character that can't be seen doesn't make another sponsor or episode" {
 }
 
 test "a name that can't be seen is blank" {
-  (row, column) = each(("\u{200b},beds,1,1,1", "sponsor"), ("Acme,\u{200b},1,1,1", "category"))
+  name = each("\u{200b}", "\u{feff}")
+  (row, column) = each(("{name},beds,1,1,1", "sponsor"), ("Acme,{name},1,1,1", "category"))
   expect parse_contracts(header + row) fails Problem { line: 2, message: "the {column} is blank" }
 }
 
