@@ -27,3 +27,16 @@ echo y | "$PROGRAM" episodes.csv contracts.csv plan.txt > out 2> err
 cmp good plan.txt
 test "$(cat out)" = 'Saved plan.txt, with 2 reads.'
 test -z "$(ls "$TMPDIR")"
+
+# A pipe can't be read a second time, so it's refused before any edit is made.
+expect_refused() {
+  name=$1
+  shift
+  code=0
+  VISUAL='touch opened' timeout 20 "$PROGRAM" "$@" > out 2> err || code=$?
+  test ! -e opened
+  test "$code" = 2
+  test "$(cat err)" = "$name has to be an ordinary file, since it's read again after each edit"
+}
+
+cat episodes.csv | expect_refused /dev/stdin /dev/stdin contracts.csv new.txt
