@@ -28,7 +28,7 @@ cmp good plan.txt
 test "$(cat out)" = 'Saved plan.txt, with 2 reads.'
 test -z "$(ls "$TMPDIR")"
 
-# A pipe can't be read a second time, so it's refused before any edit is made.
+# Only an ordinary file can be read a second time, so any other is refused before an edit is made.
 expect_refused() {
   name=$1
   shift
@@ -40,3 +40,15 @@ expect_refused() {
 }
 
 cat episodes.csv | expect_refused /dev/stdin /dev/stdin contracts.csv new.txt
+mkfifo pipe
+ln -s pipe link
+for odd in pipe link /dev/null; do
+  expect_refused "$odd" "$odd" contracts.csv new.txt
+  expect_refused "$odd" episodes.csv "$odd" new.txt
+  expect_refused "$odd" episodes.csv contracts.csv "$odd"
+done
+
+# Links to ordinary files will do.
+for file in episodes.csv contracts.csv plan.txt; do ln -s "$file" "linked-$file"; done
+VISUAL='sed -i s/mine/ours/' "$PROGRAM" linked-episodes.csv linked-contracts.csv linked-plan.txt > out
+grep -q ours plan.txt
