@@ -34,7 +34,8 @@
   aren't UTF-8 come back as U+FFFD when the text is reopened or printed.
 - Without the header, the rows aren't checked until it's put back.
 - A broken rule is blamed on the later read in the table, which may not be the one that was edited.
-- Each recheck rereads the episode list and the contracts.
+- Each recheck rereads the episode list and the contracts. So they and the plan have to be ordinary
+  files, or links to them. A pipe or a device is refused before the editor opens.
 - Closing the editor without a change accepts the text. An editor that exits with an error, as after
   vim's `:cq`, saves nothing, and any changes stay in a temporary file that's named.
 - At the question, the end of input means no. Ctrl-C there quits without printing the text.

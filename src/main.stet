@@ -83,6 +83,15 @@ type Refused { problems: List<Problem> }
 // The editor gave no text back.
 type NoEdit { message: Text }
 
+// A pipe is empty the second time that it's read, or waits forever.
+fn check_can_reread(path: Path) {
+  if io.stat(path) is some(found) and found.kind is not :file {
+    fail BadInput {
+      message: "{path.display()} has to be an ordinary file, since it's read again after each edit",
+    }
+  }
+}
+
 fn parse_file<T: Owned>(path: Path, parse: fn(Str) -> T fails Problem) -> T {
   parse(io.read_text(path)) catch Problem(problem) {
     fail BadInput { message: "{path.display()}: line {problem.line}: {problem.message}" }
@@ -241,6 +250,9 @@ fn edit_plan(episodes: Path, contracts: Path, plan: Path) -> Bool {
     }
   }
 
+  check_can_reread(episodes)
+  check_can_reread(contracts)
+  check_can_reread(plan)
   if io.is_same_file(plan, episodes) or io.is_same_file(plan, contracts) {
     fail BadInput { message: "{plan.display()} is an input, so the plan can't be saved there" }
   }
