@@ -158,6 +158,18 @@ test "a copy that can't be kept is reported, and doesn't stop the save" with sce
   })
 }
 
+test "the exit code says whether the plan was saved, even if output is lost" with scenarios {
+  (typed, exit_code) = each((good_plan, 0), (bad_plan, 1))
+  with_tool([typed], () => {
+    process = start_command(command)
+    process.close_output()
+    process.close_input()
+    expect process.wait_for_exit(1m) == exit_code
+    expect process.stderr().ends_with("standard output: it's closed\n")
+    expect (read_file("plan.txt") == typed) == (exit_code == 0)
+  })
+}
+
 test "a saved plan is opened as it is, and outlasts a bad edit" with scenarios {
   with_tool([bad_plan], () => {
     write_file("plan.txt", good_plan)
