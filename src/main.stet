@@ -250,6 +250,9 @@ fn edit_plan(episodes: Path, contracts: Path, plan: Path) -> Bool {
     }
   }
 
+  // Any other way to print ends the program if it fails, whatever was saved.
+  claim never uses Console except [io.write_stdout]
+
   check_can_reread(episodes)
   check_can_reread(contracts)
   check_can_reread(plan)
@@ -311,6 +314,9 @@ fn main() -> u8 {
   // Once its arguments are read, it edits the plan, and exits with 0 just if a plan was saved.
   claim cli.read<Options> failed _ or edit_plan called
   claim cli.read<Options> failed _ or (result == 0) == (Snapshot.replace_if_unchanged returned _)
+
+  // 2 is for a run that couldn't start.
+  claim if result == 2 { user.any_editor never called }
 
   options = cli.read<Options>("rotation") catch e { return cli.report(e) }
   was_saved = edit_plan(
