@@ -169,6 +169,11 @@ fn remove_copy(path: Path) {
 // Prints one line on standard error, with any control characters escaped.
 fn tell(message: Str) { Log.line(system.unquoted_line(message)) }
 
+// The exit code says whether the plan was saved, so output that's lost is only told.
+fn print(text: Str) {
+  io.write_stdout(text) catch e { tell(e.unquoted()) }
+}
+
 fn tell_problems(problems: [Problem]) {
   claim every problem in problems { tell("line {problem.line}: {problem.message}") called }
 
@@ -193,8 +198,9 @@ fn save_if_valid(episodes: Path, contracts: Path, plan: Path, saved: Snapshot, t
   saved.replace_if_unchanged(plan, text)
 
   reads = parse_table(season, text).reads
-  Console.print("Saved {plan.display()}, with {reads.size.with_noun("read")}.")
-  for shortfall in shortfalls(season, reads) { Console.print("{shortfall}.") }
+  var summary = "Saved {plan.display()}, with {reads.size.with_noun("read")}.\n"
+  for shortfall in shortfalls(season, reads) { summary.add("{shortfall}.\n") }
+  print(summary)
 }
 
 // Enter means yes. With nobody to answer it's no, or a script would reopen the plan forever.
@@ -222,7 +228,7 @@ fn wants_to_reopen() -> Bool {
 // Returns whether a plan was saved.
 fn edit_plan(episodes: Path, contracts: Path, plan: Path) -> Bool {
   // The editor is opened, and each text that it returns is rechecked, and saved if it passes.
-  claim if succeeds { user.any_editor called }
+  claim succeeds == (user.any_editor called)
   claim after user.any_editor(_, _, _) returned :saved(text) {
     save_if_valid(episodes, contracts, plan, _, text) called
   }
@@ -304,7 +310,7 @@ fn edit_plan(episodes: Path, contracts: Path, plan: Path) -> Bool {
     tell("Nothing was saved.")
   } else {
     tell("Nothing was saved. Here's the text that was last rechecked:")
-    io.write_stdout(text)
+    print(text)
   }
 
   false
