@@ -45,6 +45,11 @@ test "reads what a spreadsheet exports" {
   ]
 }
 
+test "other columns are ignored, even if two have one name" {
+  expect parse_episodes("episode,Guest,date,Guest\n1,Jo,2027-02-01,Sam")
+    == parse_episodes("episode,date\n1,2027-02-01")
+}
+
 test "a category is the same however it's typed" {
   expect name_key(each("CAFÉ  bar", " cafe\u{301}\u{a0}Bar")) == "café bar"
 }
