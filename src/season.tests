@@ -50,6 +50,23 @@ test "other columns are ignored, even if two have one name" {
     == parse_episodes("episode,date\n1,2027-02-01")
 }
 
+type Heading = guest | notes | unnamed | date
+
+test "an added column only matters if it repeats one that's read" (added: List<(u8, Heading)>) {
+  var columns: List<(Text, Text)> = [("episode", "1"), ("date", "2027-02-01")]
+  for (place, heading) in added {
+    name = if heading is :unnamed { "" } else { heading.name.upper_ascii() }
+    columns.insert(Int(place) % (columns.size + 1), (name, "2028-03-04"))
+  }
+
+  text = "{columns.map(column => column.0).join(",")}\n{columns.map(column => column.1).join(",")}"
+  if added.any(column => column.1 is :date) {
+    expect parse_episodes(text) fails Problem { line: 1, .. }
+  } else {
+    expect parse_episodes(text) == parse_episodes("episode,date\n1,2027-02-01")
+  }
+}
+
 test "a category is the same however it's typed" {
   expect name_key(each("CAFÉ  bar", " cafe\u{301}\u{a0}Bar")) == "café bar"
 }
