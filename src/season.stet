@@ -99,19 +99,27 @@ type Row { line: Int, cells: Map<Text, Text> }
 fn parse_rows(text: Str, columns: [Str]) -> List<Row> {
   var rows = List<Row>()
   {
-    var reader = csv.named_reader(text, ',')
-    reader.rename_columns(name => name_key(name).replace(" ", "_"))
+    // A `named_reader` would refuse a name that's repeated among the ignored columns.
+    var reader = csv.reader(text, ',')
+    _ = reader.next()
+    names = reader.row.map(name => name_key(name).replace(" ", "_"))
     for column in columns {
-      if not reader.names.any(name => name == column) {
-        fail Problem { line: reader.line, message: "the header has no \"{column}\" column" }
+      count = names.count(name => name == column)
+      if count != 1 {
+        amount = if count == 0 { "no" } else { "more than one" }
+        fail Problem { line: reader.line, message: "the header has {amount} \"{column}\" column" }
       }
     }
 
     while reader.next() {
       // A spreadsheet exports its empty rows as lines of commas.
       if reader.row.all(cell => cell.is_blank()) { continue }
+      if reader.row.size != names.size {
+        fail csv.ParseError { line: reader.line, kind: :wrong_cell_count }
+      }
+
       var cells = Map<Text, Text>()
-      for at, name in reader.names { cells[name] = unicode.trim(reader.row[at]) }
+      for at, name in names { cells[name] = unicode.trim(reader.row[at]) }
       rows.push(Row { line: reader.line, cells })
     }
   } catch csv.ParseError(e) {

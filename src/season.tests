@@ -105,6 +105,9 @@ test "a mistake in the episode list is reported with its line" {
   (text, line, message) = each(
     ("", 1, `the header has no "episode" column`),
     ("episode,day\n", 1, `the header has no "date" column`),
+    ("episode,date,Date\n", 1, `the header has more than one "date" column`),
+    ("episode,date\n \n1\n", 3, "a row has a different number of cells than the header"),
+    ("episode,date\n1,2027-02-01,x", 2, "a row has a different number of cells than the header"),
     ("episode,date\n1,2027-02-30\n", 2, `"2027-02-30" isn't a date such as 2027-03-01`),
     ("episode,date\n ,2027-02-01\n", 2, "the episode is blank"),
     ("episode,date\nA,2027-02-01\n\na,2027-02-08\n", 4, `the episode "a" is already on line 2`),
