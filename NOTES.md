@@ -7,6 +7,18 @@
 - **What is a month?** The calendar month of an episode's date, and not any 30 days.
 - **What about reads that have already aired?** Only the listed episodes count. So list a month's
   aired episodes too, with their reads in the plan, if they should count toward a cap.
+- **Should categories that are nearly the same compete?** They don't. `men's care` and `men’s care`,
+  or `health care` and `healthcare`, are two categories, so their sponsors can share an episode with no
+  warning. It could ignore punctuation and spaces in a category, or warn of near matches.
+- **Should an oversold draft give every sponsor something?** It needn't. Over 12 episodes, a contract
+  for all 36 slots leaves a competitor's 2 reads out, and the shortfall is reported.
+- **Should an editor that doesn't write UTF-8 be supported?** Its text is refused, and each accent has
+  to be retyped, because the editor library replaces such bytes. Keeping them would mean running the
+  editor without that library.
+- **Should rows be checked while the header is missing?** They aren't, so their broken rules are only
+  named once it's put back. It could assume the usual order of columns.
+- **Who may read a new plan?** Only its owner (mode 0600), so a colleague needs a `chmod` first. It
+  could follow the umask.
 
 ## Rules that must always hold
 1. No sponsor is read more often than its cap for an episode, or its cap for a month.
@@ -32,7 +44,6 @@
   is written `\|`.
 - Text that isn't UTF-8, or has a control character other than a tab, fails the recheck. Bytes that
   aren't UTF-8 come back as U+FFFD when the text is reopened or printed.
-- Without the header, the rows aren't checked until it's put back.
 - A broken rule is blamed on the later read in the table, which may not be the one that was edited.
 - Each recheck rereads the episode list and the contracts. So they and the plan have to be ordinary
   files, or links to them. A pipe or a device is refused before the editor opens.
